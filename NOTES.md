@@ -1,0 +1,36 @@
+# Notes
+
+## Open questions
+The brief is silent on these. Each says what the app does until the owner decides otherwise.
+
+- **Should one good session outrank nine out of ten?** The brief ranks by how often sessions went well, so it does. An activity with fewer than three sessions that count is marked "Little evidence".
+- **Where does "went badly" begin?** When fewer than half of the sessions that count were worthwhile.
+- **Should an interruption change the ranking?** It doesn't. A session that was cut short counts by its minutes and its verdict, like any other. How those sessions went is shown beside the ranking.
+- **Should a lead teacher be able to remove a mistaken review by someone who has left?** Nobody can, since teachers edit only their own. A leaver's reviews go on counting.
+
+## Rules that always hold
+
+### Who may see and do what
+- A visitor sees only the sign-in form. Nobody joins without an invitation.
+- A teacher sees every activity and every review, with its author's name, and reviews their own sessions.
+- A lead teacher also keeps the list of activities, and invites and disables teachers. Nobody below a lead teacher can change the list.
+- An admin can do all that a lead teacher can, and gives out roles.
+- Only its author can edit or delete a review. That holds for lead teachers and admins too.
+- Nobody can write a review in a colleague's name.
+
+### The child
+- Nothing about the child is recorded. A review holds the activity, the minutes, whether it was interrupted, whether it was worthwhile, who wrote it and when. It has no place to type anything else.
+- Only its author is shown when a review was written, since a teacher and a time together could point to a child.
+
+### The ranking
+- Activities are ranked by the share of their sessions, as long as the time available or shorter, that were worthwhile.
+- A session longer than the time available never counts in an activity's favor. It doesn't count against it or settle a tie either.
+- An activity with no session short enough is listed as untried, apart from those that went badly.
+- Every activity in use is listed exactly once.
+
+### The list
+- Every review is of an activity on the list, so an activity that has reviews can't be deleted.
+- No two activities have the same title.
+
+## Other rules that a user would notice
+- Minutes are whole numbers from 1 to 240.
