@@ -2,7 +2,15 @@
 
 @palette { color: #1f6f8b; gray: warm }
 
-.sign-in { width: 100%; max-width: 24rem; margin-inline: auto }
+/* A main column with a narrower one beside it, which goes below on a small screen. */
+.with-aside { display: grid; gap: 2rem; align-items: start; grid-template-columns: minmax(0, 1fr) }
+@media (min-width: 60rem) { .with-aside { grid-template-columns: minmax(0, 1fr) 20rem } }
+
+.account-link { color: inherit; text-decoration: none; flex-wrap: nowrap }
+
+/* Signing in */
+.sign-in { width: 100%; max-width: 26rem; margin: 6vh auto 0 }
+.sign-in hgroup svg { width: 2rem; height: 2rem; margin-bottom: 0.5rem; color: var(--primary-text) }
 .signed-out { visibility: hidden }
 .sign-in-again { width: 26rem; border: 0; background: none; box-shadow: none }
 .sign-in-again[open] { display: grid; gap: 1rem }

@@ -28,7 +28,7 @@ pub const store_options: saved_state.Options = saved_state.Options {
     token_transport: :cookie,
     names: :confirmed_emails,
     // So that an admin who leaves can be removed by another. Any admin can then demote or disable
-    // the rest, so say that in your README.
+    // the rest.
     top_role: Role.admin.rank(),
   },
 }
@@ -36,7 +36,7 @@ pub const store_options: saved_state.Options = saved_state.Options {
 pub State is saved_state.Stored {
   keeps_members = true
   keeps_jobs = true
-  staff_role = Role.staff.rank()  // The lowest rank for an export that takes `Staff`.
+  staff_role = Role.lead.rank()  // The lowest rank for an export that takes `Staff`.
 
   // This runs after every change, whichever mutation, job or sign-up made it. If a rule is broken,
   // nothing is saved. state.tests breaks each one on purpose.
@@ -45,14 +45,14 @@ pub State is saved_state.Stored {
 
     only_own_name = names.all_changes(before.names, (member_id, _, _) => member_id == tx.user_id)
     tx.guard_rule(
-      "only staff can set someone else's name",
-      only_own_name or tx.role >= Role.staff.rank(),
+      "only a lead teacher can set someone else's name",
+      only_own_name or tx.role >= Role.lead.rank(),
     )
 
     is_list_untouched = activities.all_changes(before.activities, (_, _, _) => false)
     kept_list = tx.keeps_rule(
       "only a lead teacher can change the list of activities",
-      is_list_untouched or tx.role >= Role.staff.rank(),
+      is_list_untouched or tx.role >= Role.lead.rank(),
     )
     proved require kept_list
   }

@@ -15,15 +15,15 @@ fn is_allowed(user_id: Str, role: Int = 0, make_edit: fn(edit State)) -> Bool {
   tx.broken_rule is none  // It's an Error, whose text() is the rule's message, or else its name.
 }
 
-test "only staff can set someone else's name" {
+test "only a lead teacher can set someone else's name" {
   expect is_allowed("ann", current => current.names.put("ann", "Ann"))
   expect not is_allowed("bo", current => current.names.put("ann", "Ann"))
-  expect is_allowed("bo", Role.staff.rank(), current => current.names.put("ann", "Ann"))
+  expect is_allowed("bo", Role.lead.rank(), current => current.names.put("ann", "Ann"))
 }
 
 test "only a lead teacher can change the list of activities" {
-  role = each(Role.member, Role.staff, Role.admin)
-  (rank, is_lead) = (role.rank(), role != :member)
+  role = each(Role.teacher, Role.lead, Role.admin)
+  (rank, is_lead) = (role.rank(), role != :teacher)
   id = each("origami", "new")
   expect is_allowed("bo", rank, db => db.activities.put(id, an_activity("Chess"))) == is_lead
   expect is_allowed("bo", rank, db => db.activities.remove("origami")) == is_lead

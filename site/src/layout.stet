@@ -2,6 +2,7 @@
 import avatar { Avatar }
 import icons { Icon }
 import router
+import widgets/toasts
 import ../../src/account
 import ./sign_in { SignInAgain }
 
@@ -23,7 +24,7 @@ pub view Lobby(children: view()) in Layout { <main class="flow narrow">children(
 // Goes around the screens of someone who is signed in.
 pub view Shell(children: view()) in Layout {
   live name = await Server.account.my_name()
-  live is_lead = await Server.account.is_staff()
+  live is_lead = await Server.account.is_lead()
 
   // Shows what colleagues have done meanwhile.
   task live { await Server.follow_changes() }
@@ -49,6 +50,7 @@ pub view Shell(children: view()) in Layout {
     </header>
     <main class="flow">children()</main>
   </div>
+  <toasts.ToastList/>
 }
 
 fn current_if(section: Str) -> Literal? {
