@@ -6,6 +6,14 @@
 .with-aside { display: grid; gap: 2rem; align-items: start; grid-template-columns: minmax(0, 1fr) }
 @media (min-width: 60rem) { .with-aside { grid-template-columns: minmax(0, 1fr) 20rem } }
 
+/* A form that has a screen to itself, and two fields that share a line in it. */
+form.single { width: 100%; max-width: 36rem; margin-inline: auto }
+.pair { display: grid; gap: 1rem; align-items: start; grid-template-columns: 1fr 1fr }
+
+.subject { display: inline-flex; align-items: center; gap: 0.375em }
+.subject svg { color: var(--primary-text) }
+.instructions p { white-space: pre-line; overflow-wrap: anywhere }
+
 .account-link { color: inherit; text-decoration: none; flex-wrap: nowrap }
 
 /* Signing in */

@@ -1,11 +1,21 @@
 // Who may see and do what. Queries and mutations get their rows from these functions, and don't
 // test the user themselves.
 
+import calls
 import unicode
-import server/backend { User }
+import server/backend { Staff, User }
 import ./state { Activity, State }
 
 // Every teacher may read every activity. They come with their ids, in order of title.
 pub fn activities(db: State, _user: User) -> List<(Text, Activity)> {
   db.activities.all().to_list().sorted_by(((_, saved)) => unicode.name_key(saved.details.title))
+}
+
+pub fn activity(db: State, _user: User, id: Str) -> Activity { find_activity(db, id) }
+
+// The server makes a `Staff` only for a lead teacher or an admin.
+pub fn activity_to_change(db: State, _lead: Staff, id: Str) -> Activity { find_activity(db, id) }
+
+fn find_activity(db: State, id: Str) -> Activity {
+  db.activities.get(id) else fail calls.not_found("That activity isn't on the list any more.")
 }

@@ -1,11 +1,50 @@
 // The list of activities, which lead teachers keep.
-import server/backend { User }
-import ../share/activity { Details }
+import calls { Edit }
+import fields
+import unicode
+import server/backend { Staff, Tx, User }
+import ../share/activity { Ages, Details, Subject }
 import ./access
 import ./state { State }
 
-pub data Listed { key id: Text, details: Details }
+// An activity as its own screen shows it.
+pub data Activity { key id: Text, details: Details }
+
+// An activity as a row of the list.
+pub data Listed { key id: Text, title: Text, subject: Subject, ages: Ages }
+
+pub Listed is fields.Fields
 
 export query list(user: User, db: State) -> List<Listed> {
-  access.activities(db, user).map(((id, saved)) => Listed { id, details: saved.details })
+  access.activities(db, user).map(((id, saved)) => {
+    Details { title, subject, ages, .. } = saved.details
+    Listed { id, title, subject, ages }
+  })
+}
+
+export query one(user: User, db: State, id: Text) -> Activity {
+  Activity { id, details: access.activity(db, user, id).details }
+}
+
+export mutation add(_: Staff, edit db: State, edit tx: Tx, details: Details) -> Text {
+  id = tx.new_id()
+  check_title_is_free(db, details.title, id)
+  db.activities.insert(id, state.Activity { details })
+  id
+}
+
+export mutation update(lead: Staff, edit db: State, id: Text, change: Edit<Details>) -> Details {
+  var saved = access.activity_to_change(db, lead, id)
+  saved.details = change.over(saved.details)
+  check_title_is_free(db, saved.details.title, id)
+  db.activities.put(id, saved)
+  saved.details
+}
+
+// The index would refuse a second use too, but not in words that a teacher would understand.
+fn check_title_is_free(db: State, title: Str, own_id: Str) {
+  (holder_id, _) = db.activities.find(it => it.title, unicode.name_key(title)) else return
+  if holder_id != own_id {
+    fail calls.invalid("There's already an activity with that title.", field: "title")
+  }
 }

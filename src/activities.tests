@@ -1,13 +1,102 @@
-import test_tabs { open_tab }
-import server/scenarios { anonymous }
-import ./account { join_by_form }
+import tasks
+import test_tabs { css }
+import server/scenarios { TestClient, anonymous }
 import ./main { play }
+import ./people { invited }
+
+pub fn details_for(title: Str, subject: Subject = :art, ages: Ages = :any_age) -> Details {
+  Details { title, subject, ages, materials: "", steps: "" }
+}
+
+// Returns the new activity's id.
+pub fn add_activity(lead: TestClient, title: Str) -> Text {
+  lead.send(Server.activities.add(details_for(title)))
+}
 
 test "the list starts empty, and a visitor can't read it" with scenarios, test_tabs {
   play(() => {
-    tab = open_tab("/")
-    join_by_form(tab, "ann")
+    tab = invited("ann").0.open_tab("/activities")
     expect tab.is_visible("There are no activities yet.")
     expect anonymous().send(Server.activities.list()) fails e and e.kind is :signed_out
+  })
+}
+
+test "a lead teacher adds an activity and edits it" with scenarios, test_tabs {
+  play(() => {
+    tab = invited("lee", :lead).0.open_tab("/activities")
+    tab.click("Add an activity")
+    tab.type("Title", "Origami")
+    tab.type("Subject", "math")
+    tab.type("What to bring", "Square paper")
+    tab.type("How to run it", "Fold a crane.")
+    tab.click("Add to the list")
+    expect tab.texts(css(".instructions p")) == ["Fold a crane.", "Square paper"]
+
+    tab.click("Edit")
+    tab.type("Title", "Origami fractions")
+    tab.type("Made for", "middle")
+    tab.click("Save")
+    tab.click("Activities")
+    expect tab.texts(css("tbody td")) == ["Origami fractions", "Math", "Ages 7 to 11"]
+  })
+}
+
+test "a title that's blank or taken is explained, and what was typed stays"
+    with scenarios, test_tabs {
+  play(() => {
+    (lead, _) = invited("lee", :lead)
+    _ = add_activity(lead, "Origami")
+    tab = lead.open_tab("/activities/new")
+    tab.type("Subject", "art")
+    tab.type("Title", " ")
+    tab.click("Add to the list")
+    expect tab.is_visible("Enter a title of up to 80 characters.")
+    tab.type("Title", "ORIGAMI ")
+    tab.click("Add to the list")
+    expect tab.is_visible("There's already an activity with that title.")
+    expect tab.value("Title") == "ORIGAMI "
+
+    chess = add_activity(lead, "Chess")
+    renaming = Edit.of(details_for("Chess"), details_for("origami"))
+    expect lead.send(Server.activities.update(chess, renaming)) fails e and e.kind is :invalid
+  })
+}
+
+test "a teacher isn't offered a way to change the list, and the server refuses them too"
+    with scenarios, test_tabs {
+  play(() => {
+    id = add_activity(invited("lee", :lead).0, "Origami")
+    (ann, _) = invited("ann")
+    tab = ann.open_tab("/activities")
+    expect not tab.is_visible("Add an activity")
+    tab.click("Origami")
+    expect not tab.is_visible("Edit")
+    tab.visit("/activities/{id}/edit")
+    expect tab.is_visible("Only a lead teacher can change the list of activities.")
+
+    renaming = Edit.of(details_for("Origami"), details_for("Chess"))
+    expect ann.send(Server.activities.update(id, renaming)) fails e and e.kind is :forbidden
+    expect add_activity(ann, "Chess") fails e and e.kind is :forbidden
+  })
+}
+
+test "of two lead teachers who add the same title at once, one succeeds" with scenarios {
+  play(() => {
+    leads = ["lee", "max"].map(name => invited(name, :lead).0)
+    adding = Server.activities.add(details_for("Origami"))
+    replies = tasks.map_index(2, i => leads[i].post_call(adding))
+    expect replies.count(reply => reply.status() == 200) == 1
+    expect leads[0].send(Server.activities.list()).size == 1
+  })
+}
+
+test "an edit from a screen that's behind doesn't undo a colleague's" with scenarios {
+  play(() => {
+    ((lee, _), (kim, _)) = (invited("lee", :lead), invited("kim", :lead))
+    (id, seen) = (add_activity(lee, "Origami"), details_for("Origami"))
+    _ = lee.send(Server.activities.update(id, Edit.of(seen, details_for("Cranes"))))
+    late_edit = Server.activities.update(id, Edit.of(seen, details_for("Boats")))
+    expect kim.send(late_edit) fails e and e.code == "changed_elsewhere"
+    expect kim.send(Server.activities.one(id)).details.title == "Cranes"
   })
 }

@@ -1,5 +1,6 @@
 // What the server saves, and the rules that it follows. Rows are held in memory, and each change is
 // synced to a log on disk before the reply is sent.
+import unicode
 import server/members
 import server/saved_state
 import server/store
@@ -12,10 +13,20 @@ pub type UserName = Text
 
 pub data Activity { details: Details }
 
+pub data ActivityIndexes { title: store.Index<Text> }
+
+pub ActivityIndexes is store.Indexes<Text, Activity> {
+  fn add_keys(edit self, _id: Text, activity: Activity) {
+    @title.add_unique(unicode.name_key(activity.details.title))
+  }
+}
+
 pub type State {
   // By user id. Show these to others, and not email addresses.
   pub names: store.Table<Text, UserName> = store.Table(),
-  pub activities: store.Table<Text, Activity> = store.Table(),  // by id
+
+  // By id.
+  pub activities: store.Table<Text, Activity, store.InMemory, ActivityIndexes> = store.Table(),
 }
 
 pub State is store.Tables

@@ -1,14 +1,46 @@
 // The whole list of activities.
-import ../../src/activities
+import icons { Icon }
+import extra/data_table { DataTable, FilterOption }
+import ../../share/activity { Ages, Subject }
+import ../../src/account
+import ../../src/activities { Listed }
 import ./layout { Shell }
+import ./tags { SubjectTag }
 
-view ActivitiesScreen() at "/" in Shell {
+view Home() at "/" in Shell {
+  live _name = await Server.account.my_name()
+
+  <a href="/activities">"See the activities"</a>
+}
+
+view ActivitiesScreen() at "/activities" in Shell {
   live listed = await Server.activities.list()
+  live is_lead = await Server.account.is_lead()
+  live subjects = Subject.all.map(it => FilterOption { value: it.name, label: it.label })
+  live ages = Ages.all.map(it => FilterOption { value: it.name, label: it.label })
+  live columns = [
+    data_table.column("title", "Activity", cell_class: "wrap"),
+    data_table.column("subject", "Subject", options: @subjects),
+    data_table.column("ages", "Ages", options: @ages),
+  ]
+  live rows = data_table.table(@listed, it => it.id, @columns, default_sort: "title")
 
   <title>"Activities"</title>
-  <h1>"Activities"</h1>
-  if @listed.is_empty() { <p class="empty">"There are no activities yet."</p> }
-  <ul class="list">
-    for activity in @listed { <li>{activity.details.title}</li> }
-  </ul>
+  <header>
+    <hgroup><h1>"Activities"</h1><p>"The whole list, which lead teachers keep."</p></hgroup>
+    if @is_lead {
+      <a class="button primary" href="/activities/new">
+        <Icon name={icons.plus}/>"Add an activity"
+      </a>
+    }
+  </header>
+  <DataTable table={@rows} label="Activities" empty="There are no activities yet." cell={Cell}/>
+}
+
+view Cell(activity: Listed, field: Text) {
+  match field {
+    "title" => <a class="row-link" href="/activities/{activity.id}">{activity.title}</a>
+    "subject" => <SubjectTag subject={activity.subject}/>
+    else => "{activity.ages.label}"
+  }
 }

@@ -5,6 +5,8 @@ import site
 import ./layout { Lobby }
 import ./account_screen
 import ./activities_screen
+import ./activity_forms
+import ./activity_screen
 import ./people_screen
 import ./reset_screens
 import ./sign_in { SignInForm }

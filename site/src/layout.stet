@@ -36,7 +36,9 @@ pub view Shell(children: view()) in Layout {
         "Lessons That Survive Interruption"
       </a>
       <nav>
-        <a href="/" aria-current={current_if("")}><Icon name={icons.library}/>"Activities"</a>
+        <a href="/activities" aria-current={current_if("activities")}>
+          <Icon name={icons.library}/>"Activities"
+        </a>
         if @is_lead {
           <a href="/people" aria-current={current_if("people")}>
             <Icon name={icons.users}/>"People"
