@@ -4,7 +4,9 @@
 import calls
 import unicode
 import server/backend { Staff, User }
-import ./state { Activity, State }
+import ./state { Activity, Review, State }
+
+// ## Activities
 
 // Every teacher may read every activity. They come with their ids, in order of title.
 pub fn activities(db: State, _user: User) -> List<(Text, Activity)> {
@@ -18,4 +20,19 @@ pub fn activity_to_change(db: State, _lead: Staff, id: Str) -> Activity { find_a
 
 fn find_activity(db: State, id: Str) -> Activity {
   db.activities.get(id) else fail calls.not_found("That activity isn't on the list any more.")
+}
+
+// ## Reviews
+
+// A role makes no difference here.
+pub fn review_to_change(db: State, user: User, id: Str) -> Review {
+  // Everyone can change their own reviews, and no others.
+  claim succeeds == (db.reviews.row(id) is some(review) and review.author_id == user.id)
+
+  saved = db.reviews.get(id) else fail calls.not_found("That review has been deleted.")
+  if saved.author_id != user.id {
+    fail calls.forbidden("You can only change your own reviews.")
+  }
+
+  saved
 }

@@ -1,3 +1,4 @@
+import calls { Edit }
 import server/access_test { Customer }
 import server/scenarios { anonymous }
 import server/two_worlds
@@ -5,6 +6,7 @@ import ./account { joined, signed_in }
 import ./activities { add_activity }
 import ./main { play }
 import ./people { invited }
+import ./reviews { good }
 
 // This fails if a user can see or change what's another's, or use what's only for staff. It finds
 // each export by itself. What colleagues are meant to share is listed here.
@@ -14,6 +16,7 @@ test "each route keeps users apart" with scenarios {
     :shared("/_calls/account/join"),
     :shared("/_calls/reset/*"),
     :shared("/_calls/activities/*"),
+    :shared_input("/_calls/reviews/add", "activity_id"),
   ])
 }
 
@@ -47,7 +50,12 @@ fn set_up_users(name: Str) -> Customer {
   (user, signed_out, admin) = (joined(name), joined("old-{name}"), signed_in("admin"))
   expect signed_out.post("/_calls/sign_out", "").status() == 204
   ((lead, _), (leaver, leaver_id)) = (invited("lead-{name}", :lead), invited("left-{name}", :lead))
-  _ = add_activity(lead, "{name} origami")
+  activity_id = add_activity(lead, "{name} origami")
+  for teacher in [copy user, copy leaver] {
+    review_id = teacher.send(Server.reviews.add(activity_id, good(5)))
+    _ = teacher.send(Server.reviews.update(review_id, Edit.of(good(5), good(6))))
+  }
+
   Customer {
     people: [user],
     staff: [copy admin, copy lead],  // They may see every user's data.

@@ -2,9 +2,11 @@
 // synced to a log on disk before the reply is sent.
 import unicode
 import server/members
+import server/private_rows { Private }
 import server/saved_state
 import server/store
 import ../share/activity { Details }
+import ../share/session { Session }
 import ./roles { Role }
 
 // A form shows the message that follows each `where`.
@@ -21,12 +23,30 @@ pub ActivityIndexes is store.Indexes<Text, Activity> {
   }
 }
 
+// A teacher and a time together could point to a child, so the time is private to the author.
+pub data Review {
+  author_id: Text,
+  activity_id: Text,
+  session: Session,
+  written_at: Private<Moment>,
+} where written_at.owner == author_id
+
+pub data ReviewIndexes { author: store.Index<Text>, activity: store.Index<Text> }
+
+pub ReviewIndexes is store.Indexes<Text, Review> {
+  fn add_keys(edit self, _id: Text, review: Review) {
+    @author.add(review.author_id)
+    @activity.add(review.activity_id)
+  }
+}
+
 pub type State {
   // By user id. Show these to others, and not email addresses.
   pub names: store.Table<Text, UserName> = store.Table(),
 
   // By id.
   pub activities: store.Table<Text, Activity, store.InMemory, ActivityIndexes> = store.Table(),
+  pub reviews: store.Table<Text, Review, store.InMemory, ReviewIndexes> = store.Table(),
 }
 
 pub State is store.Tables
@@ -52,7 +72,7 @@ pub State is saved_state.Stored {
   // This runs after every change, whichever mutation, job or sign-up made it. If a rule is broken,
   // nothing is saved. state.tests breaks each one on purpose.
   fn rules(before: State, after: State, edit tx: saved_state.Tx) {
-    State { names, activities } = after
+    State { names, activities, reviews } = after
 
     only_own_name = names.all_changes(before.names, (member_id, _, _) => member_id == tx.user_id)
     tx.guard_rule(
@@ -66,5 +86,31 @@ pub State is saved_state.Stored {
       is_list_untouched or tx.role >= Role.lead.rank(),
     )
     proved require kept_list
+
+    only_own_reviews = reviews.all_old_rows(before.reviews, it => it.author_id == tx.user_id)
+    kept_reviews = tx.keeps_rule("only its author can edit or delete a review", only_own_reviews)
+    proved require kept_reviews
+
+    is_author = reviews.all_new_values(before.reviews, it => it.author_id, id => id == tx.user_id)
+    kept_authors = tx.keeps_rule("nobody can write a review in a colleague's name", is_author)
+    proved require kept_authors
+  }
+
+  // These run after every change too, and a new release tests them on the rows that it starts with.
+  fn invariants(before: State, after: State, edit checks: saved_state.Checks) {
+    State { activities, reviews, .. } = after
+
+    is_listed =
+      reviews.all_new_values(before.reviews, it => it.activity_id, id => activities.has(id))
+    kept_listed = checks.keeps_rule("every review is of an activity on the list", is_listed)
+    proved require kept_listed
+
+    leaves_no_reviews = activities.all_changes(before.activities, (id, _, _) => {
+      activities.has(id) or reviews.count_by(it => it.activity, id) == 0
+    })
+
+    kept_reviewed =
+      checks.keeps_rule("an activity that has reviews isn't deleted", leaves_no_reviews)
+    proved require kept_reviewed
   }
 }

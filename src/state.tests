@@ -5,10 +5,18 @@ fn an_activity(title: Str) -> Activity {
   Activity { details: Details { title, subject: :art, ages: :any_age, materials: "", steps: "" } }
 }
 
-// Returns whether the rules let `user_id` make this edit, starting from a State with one activity.
+fn a_review(author_id: Str, activity_id: Str = "origami", minutes: Int = 5) -> Review {
+  session = Session { minutes, ending: :finished, verdict: :worthwhile }
+  Review { author_id, activity_id, session, written_at: Private(author_id, Moment.epoch()) }
+}
+
+// Returns whether the rules let `user_id` make this edit, starting from a State with two
+// activities, in which Ann has reviewed origami.
 fn is_allowed(user_id: Str, role: Int = 0, make_edit: fn(edit State)) -> Bool {
   var before = State {}
   before.activities.insert("origami", an_activity("Origami"))
+  before.activities.insert("haiku", an_activity("Haiku"))
+  before.reviews.insert("1", a_review("ann"))
   var after = copy before, tx = saved_state.fake_tx(user_id, Moment.epoch(), role)
   make_edit(edit after)
   saved_state.run_rules(before, after, edit tx)
@@ -26,5 +34,28 @@ test "only a lead teacher can change the list of activities" {
   (rank, is_lead) = (role.rank(), role != :teacher)
   id = each("origami", "new")
   expect is_allowed("bo", rank, db => db.activities.put(id, an_activity("Chess"))) == is_lead
-  expect is_allowed("bo", rank, db => db.activities.remove("origami")) == is_lead
+  expect is_allowed("bo", rank, db => db.activities.remove("haiku")) == is_lead
+}
+
+test "only its author can edit or delete a review" {
+  (user_id, rank) = (each("ann", "bo", ""), each(Role.teacher, Role.lead, Role.admin).rank())
+  is_author = user_id == "ann"
+  expect is_allowed(user_id, rank, db => db.reviews.remove("1")) == is_author
+  expect is_allowed(user_id, rank, db => db.reviews.put("1", a_review("ann", minutes: 9)))
+    == is_author
+  expect is_allowed(user_id, rank, db => db.reviews.put("1", a_review(user_id))) == is_author
+}
+
+test "nobody can write a review in a colleague's name" {
+  expect is_allowed("bo", db => db.reviews.put("2", a_review("bo")))
+  expect not is_allowed("bo", Role.admin.rank(), db => db.reviews.put("2", a_review("ann")))
+  expect not is_allowed("ann", db => db.reviews.put("1", a_review("bo")))
+}
+
+test "every review is of an activity on the list" {
+  expect not is_allowed("ann", db => db.reviews.put(each("1", "2"), a_review("ann", "chess")))
+}
+
+test "an activity that has reviews isn't deleted" {
+  expect not is_allowed("ann", Role.admin.rank(), db => db.activities.remove("origami"))
 }
