@@ -1,0 +1,92 @@
+// Ranks activities for the time that a teacher has. This knows nothing of the store, or of who is
+// asking.
+import ../share/session { Minutes, Session }
+import ../share/tally { Tally, short_enough }
+
+// An activity's id, and all of its sessions.
+pub data History { id: Text, sessions: List<Session> }
+
+// An activity's id, and how its sessions that were short enough went.
+pub data Entry { id: Text, tally: Tally }
+
+// The first two lists have the best first. Entries that tie keep the order that they came in.
+pub data Ranking { went_well: List<Entry>, went_badly: List<Entry>, untried: List<Entry> }
+
+pub fn rank(histories: [History], available: Minutes) -> Ranking {
+  spec expected = histories.map(history => expected_entry(history, available))
+
+  // Every activity is in just one list, with a count of its sessions that were short enough. It's
+  // untried if there are none, and went badly if fewer than half were worthwhile.
+  claim result.untried == expected.filter(it => it.tally.total == 0)
+  claim is_permutation(
+    result.went_well,
+    expected.filter(it => 0 < it.tally.total <= 2 * it.tally.worthwhile),
+  )
+  claim is_permutation(
+    result.went_badly,
+    expected.filter(it => 2 * it.tally.worthwhile < it.tally.total),
+  )
+
+  // No activity comes before one that was worthwhile more often.
+  claim is_best_first(result.went_well) and is_best_first(result.went_badly)
+
+  entries = histories.map(history => entry_for(history, available))
+  prove entries == expected
+  Ranking {
+    went_well: best_first(entries.filter(it => it.tally.standing() is :went_well)),
+    went_badly: best_first(entries.filter(it => it.tally.standing() is :went_badly)),
+    untried: entries.filter(it => it.tally.standing() is :untried),
+  }
+}
+
+fn entry_for(history: History, available: Minutes) -> Entry {
+  claim result == expected_entry(history, available)
+
+  Entry { id: history.id, tally: Tally.of(short_enough(history.sessions, available)) }
+}
+
+fn best_first(take entries: List<Entry>) -> List<Entry> {
+  require entries.all(it => it.tally.total > 0)
+  claim is_permutation(result, old entries) and is_best_first(result)
+
+  entries.sort_with((a, b) => a.tally.beats(b.tally))
+  entries
+}
+
+// ## What the claims mean
+// These are written apart from the code, so that one slip can't change both.
+
+spec fn expected_entry(history: History, available: Int) -> Entry {
+  total = history.sessions.count(it => it.minutes <= available)
+  worthwhile = history.sessions.count(it => it.minutes <= available and it.verdict == :worthwhile)
+  Entry { id: history.id, tally: Tally { total, worthwhile } }
+}
+
+spec fn is_best_first(entries: [Entry]) -> Bool {
+  every i in 1..entries.size {
+    (above, below) = (entries[i - 1].tally, entries[i].tally)
+    above.worthwhile * below.total >= below.worthwhile * above.total
+  }
+}
+
+// Nobody is steered to an activity by a session that took more time than they have. If two sets of
+// histories differ only in such sessions, they're ranked just the same.
+pub proof fn longer_sessions_change_nothing(
+  these: [History],
+  those: [History],
+  available: Minutes,
+) {
+  require these.size == those.size
+  require every i in 0..these.size {
+    these[i].id == those[i].id
+      and these[i].sessions.filter(it => it.minutes <= available)
+        == those[i].sessions.filter(it => it.minutes <= available)
+  }
+
+  claim rank(these, available) == rank(those, available)
+
+  prove every i in 0..these.size {
+    entry_for(these[i], available) == entry_for(those[i], available)
+  }
+  prove these.map(it => entry_for(it, available)) == those.map(it => entry_for(it, available))
+}
