@@ -34,3 +34,6 @@ The brief is silent on these. Each says what the app does until the owner decide
 
 ## Other rules that a user would notice
 - Minutes are whole numbers from 1 to 240.
+- Of two activities with the same share, more sessions put a good one higher and a bad one lower. At exactly half, or with the same counts, they go by title.
+- A percentage is rounded down, so 100% means every time.
+- The subject and age filters stay in the open page. They're never sent or stored, and an activity for any age passes every age filter.

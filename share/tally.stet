@@ -1,5 +1,5 @@
 // Counts how sessions went.
-import ./session { Session }
+import ./session { Minutes, Session }
 
 pub fn short_enough(sessions: [Session], available: Int) -> List<Session> {
   sessions.filter(it => it.minutes <= available)
@@ -10,6 +10,11 @@ pub data Tally { total: Size, worthwhile: Size } where worthwhile <= total
 
 pub fn Tally.of(sessions: [Session]) -> Tally {
   Tally { total: sessions.size, worthwhile: sessions.count(it => it.verdict is :worthwhile) }
+}
+
+// It's rounded down, so 100 means every time, and 50 means at least half.
+pub fn Tally.percent(self) -> Int? {
+  if @total == 0 { none } else { 100 * @worthwhile / @total }
 }
 
 pub type Standing = went_well | went_badly | untried
@@ -27,3 +32,20 @@ pub fn Tally.beats(self, other: Tally) -> Bool {
 
 // How many more sessions were worthwhile than weren't.
 fn Tally.margin(self) -> Int { 2 * @worthwhile - @total }
+
+// What a teacher wants to know of an activity's sessions.
+pub data Record { overall: Tally, interrupted: Tally, quickest_worthwhile: Minutes? }
+
+pub fn Record.of(sessions: [Session]) -> Record {
+  Record {
+    overall: Tally.of(sessions),
+    interrupted: Tally.of(sessions.filter(it => it.ending is :interrupted)),
+    quickest_worthwhile: sessions
+      .filter(it => it.verdict is :worthwhile)
+      .map(it => it.minutes)
+      .min(),
+  }
+}
+
+expect Tally { total: 200, worthwhile: 199 }.percent() == 99
+expect Tally { total: 201, worthwhile: 100 }.percent() == 49

@@ -2,6 +2,13 @@
 
 @palette { color: #1f6f8b; gray: warm }
 
+:root {
+  --radius: 0.625rem;
+  --font-size: 1rem;
+  --worthwhile: light-dark(#17735a, #5fd0ac);
+  --not-worthwhile: light-dark(#b4531a, #f2a36e);
+}
+
 /* A main column with a narrower one beside it, which goes below on a small screen. */
 .with-aside { display: grid; gap: 2rem; align-items: start; grid-template-columns: minmax(0, 1fr) }
 @media (min-width: 60rem) { .with-aside { grid-template-columns: minmax(0, 1fr) 20rem } }

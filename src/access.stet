@@ -4,6 +4,7 @@
 import calls
 import unicode
 import server/backend { Staff, User }
+import ../share/session { Session }
 import ./state { Activity, Review, State }
 
 // ## Activities
@@ -23,6 +24,11 @@ fn find_activity(db: State, id: Str) -> Activity {
 }
 
 // ## Reviews
+
+// Every teacher may read how each session went.
+pub fn sessions(db: State, _user: User, activity_id: Str) -> List<Session> {
+  db.reviews.all_with_key(it => it.activity, activity_id).map(row => row.value().session)
+}
 
 // A role makes no difference here.
 pub fn review_to_change(db: State, user: User, id: Str) -> Review {

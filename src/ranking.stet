@@ -88,5 +88,6 @@ pub proof fn longer_sessions_change_nothing(
   prove every i in 0..these.size {
     entry_for(these[i], available) == entry_for(those[i], available)
   }
+
   prove these.map(it => entry_for(it, available)) == those.map(it => entry_for(it, available))
 }

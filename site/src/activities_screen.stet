@@ -7,12 +7,6 @@ import ../../src/activities { Listed }
 import ./layout { Shell }
 import ./tags { SubjectTag }
 
-view Home() at "/" in Shell {
-  live _name = await Server.account.my_name()
-
-  <a href="/activities">"See the activities"</a>
-}
-
 view ActivitiesScreen() at "/activities" in Shell {
   live listed = await Server.activities.list()
   live is_lead = await Server.account.is_lead()

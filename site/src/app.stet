@@ -7,6 +7,7 @@ import ./account_screen
 import ./activities_screen
 import ./activity_forms
 import ./activity_screen
+import ./find_screen
 import ./people_screen
 import ./reset_screens
 import ./sign_in { SignInForm }

@@ -36,6 +36,7 @@ pub view Shell(children: view()) in Layout {
         "Lessons That Survive Interruption"
       </a>
       <nav>
+        <a href="/" aria-current={current_if("")}><Icon name={icons.search}/>"Find"</a>
         <a href="/activities" aria-current={current_if("activities")}>
           <Icon name={icons.library}/>"Activities"
         </a>

@@ -1,0 +1,100 @@
+import test_tabs { BrowserTab, css }
+import server/scenarios { TestClient, becomes_true }
+import ./activities { add_activity, details_for }
+import ./main { play }
+import ./people { invited }
+import ./reviews { bad, good, review }
+
+// The titles that went well, that went badly and that are untried.
+pub fn groups(tab: BrowserTab) -> Text {
+  titles = ["#went-well h3", "#went-badly h3", "#untried h3"].map(it => tab.texts(css(it)))
+  titles.map(group => group.join(", ")).join(" / ")
+}
+
+// Chess only works when there's time, and the mural has never been tried in under 11 minutes.
+fn fill_list(lead: TestClient, colleague: TestClient) {
+  review(lead, add_activity(lead, "Mural"), [good(25), good(11)])
+  review(lead, add_activity(lead, "Chess"), [bad(5, :interrupted), good(20), good(25), good(30)])
+  haiku = add_activity(lead, "Haiku")
+  review(lead, haiku, [good(10), bad(3, :interrupted), bad(30), bad(30)])
+  review(colleague, haiku, [good(6, :interrupted), bad(12, :interrupted)])
+  review(colleague, add_activity(lead, "Riddles"), [good(4)])
+  _ = add_activity(lead, "Atlas")
+}
+
+test "the ranking counts everyone's sessions that were short enough, and no others"
+    with scenarios, test_tabs {
+  play(() => {
+    (ann, _) = invited("ann")
+    fill_list(invited("lee", :lead).0, ann)
+    tab = ann.open_tab("/")
+    expect groups(tab) == "Riddles, Haiku / Chess / Atlas, Mural"
+    expect tab.texts(css(".place")) == ["1", "2", "3"]
+    expect tab.texts(css(".score strong")) == ["100%", "66%", "0%"]
+    expect tab.texts(css(".score small"))
+      == ["1 of 1 worthwhile", "2 of 3 worthwhile", "0 of 1 worthwhile"]
+    expect tab.attribute(css("#went-well li:nth-child(2) .bar rect"), "width") == "66%"
+    expect tab.count(css(".score .badge")) == 2
+    expect tab.texts(css(".facts li")) == [
+      "Worthwhile in as little as 4 min",
+      "Worthwhile in as little as 6 min",
+      "When interrupted, 1 of 2 worthwhile",
+      "When interrupted, 0 of 1 worthwhile",
+    ]
+    expect tab.texts(css(".history")) == ["No reviews yet", "Shortest session so far: 11 min"]
+
+    tab.click("30 minutes")
+    expect groups(tab) == "Mural, Riddles, Chess / Haiku / Atlas"
+    expect tab.texts(css(".score strong")) == ["100%", "100%", "75%", "33%"]
+
+    tab.type("Minutes available", "2")
+    tab.reload()
+    expect groups(tab) == " /  / Atlas, Chess, Haiku, Mural, Riddles"
+    expect tab.is_visible("Nothing here has gone well in 2 minutes or less yet.")
+  })
+}
+
+test "a time that isn't valid is explained, and the lists say which time they're for"
+    with scenarios, test_tabs {
+  play(() => {
+    (lead, _) = invited("lee", :lead)
+    review(lead, add_activity(lead, "Mural"), [good(25)])
+    tab = lead.open_tab("/")
+
+    // The ranking follows each keystroke, so it stays at the last time that was valid.
+    (typed, last_valid) = each(("0", 10), ("500", 50), ("2.5", 2))
+    tab.type("Minutes available", typed)
+    expect tab.is_visible("Enter whole minutes, from 1 to 240.")
+    expect tab.is_visible("Went well in {last_valid} minutes or less")
+  })
+}
+
+test "the filters narrow every group, and the age is neither sent nor stored"
+    with scenarios, test_tabs {
+  play(() => {
+    (lead, _) = invited("lee", :lead)
+    review(lead, lead.send(Server.activities.add(details_for("Algebra", :math, :teen))), [good(5)])
+    review(lead, lead.send(Server.activities.add(details_for("Dice", :math, :any_age))), [bad(5)])
+    _ = lead.send(Server.activities.add(details_for("Puppets", :art, :young)))
+    tab = lead.open_tab("/")
+    tab.set_network(:offline)
+    tab.type("Age", "young")
+    expect groups(tab) == " / Dice / Puppets"
+    tab.type("Subject", "math")
+    expect groups(tab) == " / Dice / "
+    expect tab.address() == "/"
+
+    tab.set_network(:ok)
+    tab.reload()
+    expect groups(tab) == "Algebra / Dice / Puppets"
+  })
+}
+
+test "an open ranking follows a colleague's work, from an empty list on" with scenarios, test_tabs {
+  play(() => {
+    (lead, tab) = (invited("lee", :lead).0, invited("ann").0.open_tab("/"))
+    expect tab.has_text(css(".empty"), "Your lead teacher can add some.")
+    review(lead, add_activity(lead, "Haiku"), [bad(10)])
+    expect becomes_true(15s, () => groups(tab) == " / Haiku / ")
+  })
+}
