@@ -4,6 +4,7 @@
 import calls
 import unicode
 import server/backend { Staff, User }
+import server/private_rows
 import ../share/session { Session }
 import ./state { Activity, Review, State }
 
@@ -28,6 +29,18 @@ fn find_activity(db: State, id: Str) -> Activity {
 // Every teacher may read how each session went.
 pub fn sessions(db: State, _user: User, activity_id: Str) -> List<Session> {
   db.reviews.all_with_key(it => it.activity, activity_id).map(row => row.value().session)
+}
+
+// They come with their ids, oldest first. An id shows when it was made, so it goes to nobody else.
+pub fn own_reviews(db: State, user: User) -> List<(Text, Review)> {
+  db.reviews.all_with_key(it => it.author, user.id).map(row => (row.key(), row.value()))
+}
+
+// Returns none if the review is someone else's.
+pub fn written_at(user: User, review: Review) -> Moment? {
+  claim (result is not none) == (review.author_id == user.id)
+
+  review.written_at.read(private_rows.read_as(user.id))
 }
 
 // A role makes no difference here.

@@ -1,5 +1,7 @@
 // A teacher's reviews of their own sessions.
 import calls { Edit, Seen }
+import fields
+import extra/data_table { Query, ServerPage }
 import server/backend { Tx, User }
 import server/private_rows { Private }
 import ../share/session { Session }
@@ -8,6 +10,21 @@ import ./state { State }
 
 // A review as its author saw it when they chose to edit or delete it.
 pub data Review { key id: Text, session: Session }
+
+pub data OwnReview { review: Review, activity_id: Text, title: Text, written_at: Moment }
+
+pub OwnReview is fields.Fields
+
+// Gives the newest first.
+export query mine(user: User, db: State, query: Query) -> ServerPage<OwnReview> {
+  newest_first = access.own_reviews(db, user).reversed()
+  query.page_of(newest_first.map(((id, saved)) => OwnReview {
+    review: Review { id, session: saved.session },
+    activity_id: saved.activity_id,
+    title: access.activity(db, user, saved.activity_id).details.title,
+    written_at: access.written_at(user, saved) else panic("the review is the user's own"),
+  }))
+}
 
 export mutation add(
   user: User,

@@ -1,8 +1,11 @@
-import server/scenarios { TestClient, anonymous }
+import tasks
+import test_tabs { BrowserTab, css, role }
+import server/scenarios { TestClient, anonymous, kill, start, wait }
 import ../share/session { Ending, Minutes }
 import ./activities { add_activity }
 import ./main { play }
 import ./people { invited }
+import ./finder
 
 pub fn good(minutes: Minutes, ending: Ending = :finished) -> Session {
   Session { minutes, ending, verdict: :worthwhile }
@@ -15,6 +18,13 @@ pub fn bad(minutes: Minutes, ending: Ending = :finished) -> Session {
 pub fn review(teacher: TestClient, activity_id: Str, sessions: [Session]) {
   for session in sessions { _ = teacher.send(Server.reviews.add(activity_id, session)) }
 }
+
+// Gives the newest first.
+pub fn own_sessions(teacher: TestClient) -> List<Session> {
+  teacher.send(Server.reviews.mine(Query {})).rows.map(it => it.review.session)
+}
+
+// ## Without the page
 
 test "only its author can edit or delete a review, whatever the other's role" with scenarios {
   play(() => {
@@ -63,5 +73,105 @@ test "the server refuses minutes that aren't whole, or from 1 to 240" with scena
         lead.post("/_calls/reviews/add", `{"activity_id":"` + id + `","session":` + session + "}")
       expect reply.status() == if minutes is "1" | "240" { 200 } else { 400 }
     }
+  })
+}
+
+test "reviews that are sent at the same time all count, each for its own author" with scenarios {
+  play(() => {
+    id = add_activity(invited("lee", :lead).0, "Origami")
+    teachers = ["ann", "bo", "cy"].map(name => invited(name).0)
+    _ = tasks.map_index(3, i => teachers[i].post_call(Server.reviews.add(id, good(i + 1))))
+    for i, teacher in teachers { expect own_sessions(teacher) == [good(i + 1)] }
+    expect teachers[0].send(Server.finder.suggest(5)).went_well[0].record.overall.total == 3
+  })
+}
+
+test "a review is saved once, even if the server crashes or its disk fails" with scenarios {
+  play(() => {
+    (lead, _) = invited("lee", :lead)
+    adding = Server.reviews.add(add_activity(lead, "Origami"), good(5))
+    same_call = lead.with_header("idempotency-key", "first-review")
+    _ = simulate(() => same_call.post_call(adding))
+    _ = same_call.send(adding)
+    kill()
+    start([])
+    expect own_sessions(lead) == [good(5)]
+  })
+}
+
+// ## Through the page
+
+fn answer(tab: BrowserTab, minutes: Str, ending: Str, verdict: Str) {
+  tab.type("Minutes you got", minutes)
+  tab.click(role(:radio, ending))
+  tab.click(role(:radio, verdict))
+}
+
+test "a teacher reviews a session, corrects the review, and deletes it" with scenarios, test_tabs {
+  play(() => {
+    ((ann, _), (lead, _)) = (invited("ann"), invited("lee", :lead))
+    review(lead, add_activity(lead, "Origami"), [good(30)])
+    _ = add_activity(lead, "Haiku")
+    tab = ann.open_tab("/reviews")
+    expect tab.is_visible("You haven't reviewed a session yet.")
+    tab.click("Review a session")
+    tab.type("Activity", "ori")
+    tab.click(role(:option, "Origami"))
+    answer(tab, "7", "Interrupted", "Worthwhile")
+    tab.click("Save review")
+    expect tab.texts(css("tbody td"))[..5]
+      == ["Origami", "7", "Interrupted", "Worthwhile", "Mar 1, 2027, 9:00 AM"]
+
+    tab.click("Edit your 7-minute review of Origami")
+    answer(tab, "12", "Finished", "Not worthwhile")
+    tab.click("Save")
+    expect tab.texts(css("tbody td"))[..4] == ["Origami", "12", "Finished", "Not worthwhile"]
+
+    tab.click("Delete your 12-minute review of Origami")
+    tab.click("Cancel")
+    expect own_sessions(ann) == [bad(12)]
+    tab.click("Delete your 12-minute review of Origami")
+    tab.click("Delete")
+    expect own_sessions(ann).is_empty() and own_sessions(lead) == [good(30)]
+  })
+}
+
+test "no question is answered for a teacher, and a mistake is explained" with scenarios, test_tabs {
+  play(() => {
+    (lead, _) = invited("lee", :lead)
+    tab = lead.open_tab("/activities/{add_activity(lead, "Origami")}")
+    tab.click("Review a session")
+    tab.type("Minutes you got", "7")
+    tab.click(role(:radio, each("Finished", "Worthwhile")))
+    tab.click("Save review")
+    expect tab.count(css(".field-error")) == 1
+
+    answer(tab, "0", "Finished", "Worthwhile")
+    tab.click("Save review")
+    expect tab.is_visible("Enter whole minutes, from 1 to 240.") and own_sessions(lead).is_empty()
+  })
+}
+
+test "a review is saved once, whatever the ward's network does" with scenarios, test_tabs {
+  play(() => {
+    (lead, _) = invited("lee", :lead)
+    tab = lead.open_tab("/reviews/new?activity={add_activity(lead, "Origami")}")
+    answer(tab, "7", "Finished", "Worthwhile")
+    tab.set_network(each(:lost_request(1), :lost_reply(1), :repeat(5s)))
+    tab.click("Save review")
+    wait(45s)
+    expect own_sessions(lead) == [good(7)] and tab.address() == "/reviews"
+  })
+}
+
+test "a teacher's reviews come newest first, a page at a time" with scenarios, test_tabs {
+  play(() => {
+    (lead, _) = invited("lee", :lead)
+    review(lead, add_activity(lead, "Origami"), List.filled_by(27, i => good(i + 1)))
+    tab = lead.open_tab("/reviews")
+    minutes = css("tbody td:nth-child(2)")
+    expect tab.texts(minutes) == List.filled_by(25, i => "{27 - i}")
+    tab.click("Next page")
+    expect tab.texts(minutes) == ["2", "1"]
   })
 }

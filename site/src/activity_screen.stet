@@ -17,9 +17,12 @@ view ActivityScreen(id: Text) at "/activities/{id}" in Shell {
       <h1>{@details.title}</h1>
       <p class="row"><SubjectTag subject={@details.subject}/><span>{@details.ages.label}</span></p>
     </hgroup>
-    if @is_lead {
-      <a class="button ghost" href="/activities/{id}/edit"><Icon name={icons.pencil}/>"Edit"</a>
-    }
+    <div class="row">
+      if @is_lead {
+        <a class="button ghost" href="/activities/{id}/edit"><Icon name={icons.pencil}/>"Edit"</a>
+      }
+      <a class="button" href="/reviews/new?activity={id}">"Review a session"</a>
+    </div>
   </header>
   <Instructions details={@details}/>
 }

@@ -8,6 +8,8 @@ import ./activities_screen
 import ./activity_forms
 import ./activity_screen
 import ./find_screen
+import ./my_reviews_screen
+import ./new_review_screen
 import ./people_screen
 import ./reset_screens
 import ./sign_in { SignInForm }

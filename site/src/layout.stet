@@ -2,6 +2,7 @@
 import avatar { Avatar }
 import icons { Icon }
 import router
+import widgets/dialog
 import widgets/toasts
 import ../../src/account
 import ./sign_in { SignInAgain }
@@ -40,6 +41,9 @@ pub view Shell(children: view()) in Layout {
         <a href="/activities" aria-current={current_if("activities")}>
           <Icon name={icons.library}/>"Activities"
         </a>
+        <a href="/reviews" aria-current={current_if("reviews")}>
+          <Icon name={icons.notebook_pen}/>"My reviews"
+        </a>
         if @is_lead {
           <a href="/people" aria-current={current_if("people")}>
             <Icon name={icons.users}/>"People"
@@ -53,6 +57,7 @@ pub view Shell(children: view()) in Layout {
     </header>
     <main class="flow">children()</main>
   </div>
+  <dialog.ConfirmDialog/>
   <toasts.ToastList/>
 }
 

@@ -1,6 +1,7 @@
-// Small labels for an activity, which several screens show.
+// Small labels that several screens show.
 import icons { Icon }
 import ../../share/activity { Subject }
+import ../../share/session { Verdict }
 
 pub view SubjectTag(subject: Subject) {
   <span class="subject">
@@ -16,5 +17,11 @@ pub view SubjectTag(subject: Subject) {
       :games => <Icon name={icons.puzzle}/>
     }
     {subject.label}
+  </span>
+}
+
+pub view VerdictBadge(verdict: Verdict) {
+  <span class="badge {if verdict is :worthwhile { "success" } else { "warning" }}">
+    {verdict.label}
   </span>
 }

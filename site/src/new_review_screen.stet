@@ -1,0 +1,59 @@
+// Where a teacher reviews a session.
+import editing { Draft }
+import icons { Icon }
+import router
+import text_search
+import widgets/combobox { Option, SearchableSelect }
+import widgets/toasts
+import ../../share/session { Session }
+import ../../src/activities { Listed }
+import ./layout { Shell }
+import ./session_fields { SessionFields }
+import ../../src/reviews
+
+view NewReviewScreen(activity: Text = "") at "/reviews/new" in Shell {
+  live listed = await Server.activities.list()
+  var draft = Draft<Session>.blank()
+
+  <title>"Review a session"</title>
+  <form
+    class="single"
+    edits={edit @draft}
+    key={activity}
+    on.submit={
+      _ = await Server.reviews.add(form)
+      toasts.show("Thank you. Your review now counts in the ranking.", kind: :success)
+      router.replace("/reviews")
+    }
+  >
+    <h1>"How did it go?"</h1>
+    <ActivityPicker name="activity_id" listed={@listed} initial_id={activity}/>
+    <SessionFields session={edit @draft}/>
+    <p class="muted">
+      <Icon name={icons.shield_check}/>
+      " Nothing about the child is recorded. Colleagues see these answers and your name."
+    </p>
+    <footer>
+      <button class="primary">"Save review"</button>
+      <button type="button" on.click={router.return_to("/")}>"Cancel"</button>
+    </footer>
+  </form>
+}
+
+view ActivityPicker(name: HtmlName, listed: [Listed], initial_id: Str) {
+  var search = ""
+  live options = listed.map(it => Option { value: it.id, label: it.title })
+
+  <div>
+    <label for="activity">"Activity"</label>
+    <SearchableSelect
+      id="activity"
+      name={name}
+      required
+      options={@options.filter(it => text_search.contains(it.label, @search))}
+      initial={@options.first_where(it => it.value == initial_id)}
+      not_an_option="Choose an activity from the list."
+      on.search={@search = value}
+    />
+  </div>
+}
