@@ -9,9 +9,12 @@
   --not-worthwhile: light-dark(#b4531a, #f2a36e);
 }
 
-/* A main column with a narrower one beside it, which goes below on a small screen. */
+/* A main column with a narrower one beside it, which are stacked on a small screen. */
 .with-aside { display: grid; gap: 2rem; align-items: start; grid-template-columns: minmax(0, 1fr) }
-@media (min-width: 60rem) { .with-aside { grid-template-columns: minmax(0, 1fr) 20rem } }
+@media (min-width: 60rem) {
+  .with-aside { grid-template-columns: minmax(0, 1fr) 20rem }
+  .with-aside.aside-first { grid-template-columns: 20rem minmax(0, 1fr) }
+}
 
 /* A form that has a screen to itself, and two fields that share a line in it. */
 form.single { width: 100%; max-width: 36rem; margin-inline: auto }

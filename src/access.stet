@@ -31,6 +31,12 @@ pub fn sessions(db: State, _user: User, activity_id: Str) -> List<Session> {
   db.reviews.all_with_key(it => it.activity, activity_id).map(row => row.value().session)
 }
 
+// The same, each with its author's id.
+pub fn authored_sessions(db: State, _user: User, activity_id: Str) -> List<(Text, Session)> {
+  reviews = db.reviews.all_with_key(it => it.activity, activity_id).values()
+  reviews.map(review => (review.author_id, review.session))
+}
+
 // They come with their ids, oldest first. An id shows when it was made, so it goes to nobody else.
 pub fn own_reviews(db: State, user: User) -> List<(Text, Review)> {
   db.reviews.all_with_key(it => it.author, user.id).map(row => (row.key(), row.value()))

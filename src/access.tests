@@ -16,6 +16,7 @@ test "each route keeps users apart" with scenarios {
     :shared("/_calls/account/join"),
     :shared("/_calls/reset/*"),
     :shared("/_calls/activities/*"),
+    :shared("/_calls/evidence/*"),
     :shared("/_calls/finder/suggest"),
     :shared_input("/_calls/reviews/add", "activity_id"),
   ])

@@ -4,6 +4,7 @@ import fields
 import unicode
 import server/backend { Staff, Tx, User }
 import ../share/activity { Ages, Details, Subject }
+import ../share/tally { Record }
 import ./access
 import ./state { State }
 
@@ -11,14 +12,14 @@ import ./state { State }
 pub data Activity { key id: Text, details: Details }
 
 // An activity as a row of the list.
-pub data Listed { key id: Text, title: Text, subject: Subject, ages: Ages }
+pub data Listed { key id: Text, title: Text, subject: Subject, ages: Ages, record: Record }
 
 pub Listed is fields.Fields
 
 export query list(user: User, db: State) -> List<Listed> {
   access.activities(db, user).map(((id, saved)) => {
     Details { title, subject, ages, .. } = saved.details
-    Listed { id, title, subject, ages }
+    Listed { id, title, subject, ages, record: Record.of(access.sessions(db, user, id)) }
   })
 }
 

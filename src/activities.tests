@@ -37,7 +37,8 @@ test "a lead teacher adds an activity and edits it" with scenarios, test_tabs {
     tab.type("Made for", "middle")
     tab.click("Save")
     tab.click("Activities")
-    expect tab.texts(css("tbody td")) == ["Origami fractions", "Math", "Ages 7 to 11"]
+    expect tab.texts(css("tbody td"))
+      == ["Origami fractions", "Math", "Ages 7 to 11", "0", "–", "–"]
   })
 }
 

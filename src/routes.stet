@@ -4,6 +4,7 @@ import server/http
 import ./account
 import ./account_mail
 import ./activities
+import ./evidence
 import ./finder
 import ./people
 import ./reset
@@ -21,6 +22,7 @@ pub fn config() -> http.Config {
 pub fn add(edit router: backend.Router) {
   account.add_routes(edit router)
   activities.add_routes(edit router)
+  evidence.add_routes(edit router)
   finder.add_routes(edit router)
   people.add_routes(edit router)
   reset.add_routes(edit router)

@@ -4,6 +4,7 @@ import extra/data_table { DataTable, FilterOption }
 import ../../share/activity { Ages, Subject }
 import ../../src/account
 import ../../src/activities { Listed }
+import ./evidence_views { fraction }
 import ./layout { Shell }
 import ./tags { SubjectTag }
 
@@ -16,6 +17,9 @@ view ActivitiesScreen() at "/activities" in Shell {
     data_table.column("title", "Activity", cell_class: "wrap"),
     data_table.column("subject", "Subject", options: @subjects),
     data_table.column("ages", "Ages", options: @ages),
+    data_table.column("record.overall.total", "Reviews", searchable: false),
+    data_table.column("record.quickest_worthwhile", "Quickest worthwhile", searchable: false),
+    data_table.column("interrupted", "Worthwhile if interrupted", numeric: true, has_data: false),
   ]
   live rows = data_table.table(@listed, it => it.id, @columns, default_sort: "title")
 
@@ -35,6 +39,9 @@ view Cell(activity: Listed, field: Text) {
   match field {
     "title" => <a class="row-link" href="/activities/{activity.id}">{activity.title}</a>
     "subject" => <SubjectTag subject={activity.subject}/>
-    else => "{activity.ages.label}"
+    "ages" => "{activity.ages.label}"
+    "record.overall.total" => "{activity.record.overall.total}"
+    "interrupted" => "{fraction(activity.record.interrupted)}"
+    else => if activity.record.quickest_worthwhile is some(minutes) { "{minutes} min" } else { "–" }
   }
 }

@@ -1,13 +1,24 @@
-// One activity, and how to run it.
+// One activity: how to run it, and how it has gone.
 import icons { Icon }
+import extra/data_table { Query }
 import ../../share/activity { Details }
+import ../../share/session { Minutes }
 import ../../src/account
 import ../../src/activities
+import ../../src/evidence
+import ./evidence_views { BandChart, Figures, ForYourTime, ReviewTable }
 import ./layout { Shell }
 import ./tags { SubjectTag }
 
-view ActivityScreen(id: Text) at "/activities/{id}" in Shell {
+view ActivityScreen(
+  id: Text,
+  minutes: Minutes? = none,
+  edit page: Int = 1,
+  edit page_size: Int = 10,
+) at "/activities/{id}" in Shell {
   live activity = await Server.activities.one(id)
+  live summary = await Server.evidence.summary(id, minutes)
+  live reviews = await Server.evidence.reviews(id, Query { page: @page, page_size: @page_size })
   live is_lead = await Server.account.is_lead()
   live details = @activity.details
 
@@ -24,7 +35,25 @@ view ActivityScreen(id: Text) at "/activities/{id}" in Shell {
       <a class="button" href="/reviews/new?activity={id}">"Review a session"</a>
     </div>
   </header>
-  <Instructions details={@details}/>
+  if minutes is some(available) and @summary.within is some(tally) {
+    <ForYourTime available={available} tally={tally}/>
+  }
+  <div class="with-aside aside-first">
+    <Instructions details={@details}/>
+    if @reviews.total == 0 {
+      <p class="empty">"Nobody has reviewed this activity yet."</p>
+    } else {
+      <div class="stack" style.gap="1.5rem">
+        <Figures record={@summary.record}/>
+        <BandChart bands={@summary.bands}/>
+        <ReviewTable
+          found={@reviews}
+          query={Query { page: @page, page_size: @page_size }}
+          on.query={(@page, @page_size) = (value.page, value.page_size)}
+        />
+      </div>
+    }
+  </div>
 }
 
 view Instructions(details: Details) {
