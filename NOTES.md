@@ -37,3 +37,5 @@ The brief is silent on these. Each says what the app does until the owner decide
 - Of two activities with the same share, more sessions put a good one higher and a bad one lower. At exactly half, or with the same counts, they go by title.
 - A percentage is rounded down, so 100% means every time.
 - The subject and age filters stay in the open page. They're never sent or stored, and an activity for any age passes every age filter.
+- A lead teacher can retire an activity and bring it back. It's left out of the ranking meanwhile, and keeps its reviews and its title. It can still be reviewed from its own screen, since a session may have been under way.
+- A review stays with its activity. To move one, its author deletes it and writes another.

@@ -1,5 +1,5 @@
 // The list of activities, which lead teachers keep.
-import calls { Edit }
+import calls { Edit, Seen }
 import fields
 import unicode
 import server/backend { Staff, Tx, User }
@@ -9,22 +9,34 @@ import ./access
 import ./state { State }
 
 // An activity as its own screen shows it.
-pub data Activity { key id: Text, details: Details }
+pub data Activity { key id: Text, details: Details, is_retired: Bool }
+
+fn shown(id: Str, saved: state.Activity) -> Activity {
+  Activity { id, details: saved.details, is_retired: saved.is_retired }
+}
 
 // An activity as a row of the list.
-pub data Listed { key id: Text, title: Text, subject: Subject, ages: Ages, record: Record }
+pub data Listed {
+  key id: Text,
+  title: Text,
+  subject: Subject,
+  ages: Ages,
+  is_retired: Bool,
+  record: Record,
+}
 
 pub Listed is fields.Fields
 
 export query list(user: User, db: State) -> List<Listed> {
   access.activities(db, user).map(((id, saved)) => {
     Details { title, subject, ages, .. } = saved.details
-    Listed { id, title, subject, ages, record: Record.of(access.sessions(db, user, id)) }
+    record = Record.of(access.sessions(db, user, id))
+    Listed { id, title, subject, ages, is_retired: saved.is_retired, record }
   })
 }
 
 export query one(user: User, db: State, id: Text) -> Activity {
-  Activity { id, details: access.activity(db, user, id).details }
+  shown(id, access.activity(db, user, id))
 }
 
 export mutation add(_: Staff, edit db: State, edit tx: Tx, details: Details) -> Text {
@@ -40,6 +52,24 @@ export mutation update(lead: Staff, edit db: State, id: Text, change: Edit<Detai
   check_title_is_free(db, saved.details.title, id)
   db.activities.put(id, saved)
   saved.details
+}
+
+export mutation set_retired(lead: Staff, edit db: State, seen: Seen<Activity>, is_retired: Bool) {
+  id = seen.value.id
+  var saved = access.activity_to_change(db, lead, id)
+  seen.check_unchanged(shown(id, saved))
+  saved.is_retired = is_retired
+  db.activities.put(id, saved)
+}
+
+export mutation delete(lead: Staff, edit db: State, seen: Seen<Activity>) {
+  id = seen.value.id
+  seen.check_unchanged(shown(id, access.activity_to_change(db, lead, id)))
+  if db.reviews.count_by(it => it.activity, id) > 0 {
+    fail calls.invalid("This activity has reviews, so it can't be deleted. Retire it instead.")
+  }
+
+  db.activities.remove(id)
 }
 
 // The index would refuse a second use too, but not in words that a teacher would understand.

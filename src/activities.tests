@@ -1,8 +1,10 @@
 import tasks
 import test_tabs { css }
-import server/scenarios { TestClient, anonymous }
+import server/scenarios { TestClient, anonymous, becomes_true }
+import ./finder { groups }
 import ./main { play }
 import ./people { invited }
+import ./reviews { good, own_sessions, review }
 
 pub fn details_for(title: Str, subject: Subject = :art, ages: Ages = :any_age) -> Details {
   Details { title, subject, ages, materials: "", steps: "" }
@@ -32,6 +34,7 @@ test "a lead teacher adds an activity and edits it" with scenarios, test_tabs {
     tab.click("Add to the list")
     expect tab.texts(css(".instructions p")) == ["Fold a crane.", "Square paper"]
 
+    tab.click("Manage")
     tab.click("Edit")
     tab.type("Title", "Origami fractions")
     tab.type("Made for", "middle")
@@ -71,12 +74,15 @@ test "a teacher isn't offered a way to change the list, and the server refuses t
     tab = ann.open_tab("/activities")
     expect not tab.is_visible("Add an activity")
     tab.click("Origami")
-    expect not tab.is_visible("Edit")
+    expect not tab.is_visible("Manage")
     tab.visit("/activities/{id}/edit")
     expect tab.is_visible("Only a lead teacher can change the list of activities.")
 
     renaming = Edit.of(details_for("Origami"), details_for("Chess"))
     expect ann.send(Server.activities.update(id, renaming)) fails e and e.kind is :forbidden
+    seen = Seen.of(ann.send(Server.activities.one(id)))
+    expect ann.send(Server.activities.set_retired(seen, true)) fails e and e.kind is :forbidden
+    expect ann.send(Server.activities.delete(seen)) fails e and e.kind is :forbidden
     expect add_activity(ann, "Chess") fails e and e.kind is :forbidden
   })
 }
@@ -99,5 +105,68 @@ test "an edit from a screen that's behind doesn't undo a colleague's" with scena
     late_edit = Server.activities.update(id, Edit.of(seen, details_for("Boats")))
     expect kim.send(late_edit) fails e and e.code == "changed_elsewhere"
     expect kim.send(Server.activities.one(id)).details.title == "Cranes"
+  })
+}
+
+test "a retired activity leaves the ranking, and comes back with its reviews"
+    with scenarios, test_tabs {
+  play(() => {
+    ((ann, _), (lead, _)) = (invited("ann"), invited("lee", :lead))
+    (id, _) = (add_activity(lead, "Origami"), add_activity(lead, "Haiku"))
+    review(ann, id, [good(5)])
+    office = lead.open_tab("/activities/{id}")
+    office.click("Manage")
+    expect not office.is_visible("Delete…")
+    office.click("Retire")
+    expect office.is_visible("This activity is retired, so it's left out of the ranking.")
+
+    ward = ann.open_tab("/")
+    expect groups(ward) == " /  / Haiku"
+    review(ann, id, [good(6)])  // Her session had already begun.
+    office.click("Manage")
+    office.click("Bring back")
+    expect becomes_true(15s, () => groups(ward) == "Origami /  / Haiku")
+    expect ward.is_visible("2 of 2 worthwhile")
+  })
+}
+
+test "an activity is deleted, unless a review has come in meanwhile" with scenarios, test_tabs {
+  play(() => {
+    ((ann, _), (lead, _)) = (invited("ann"), invited("lee", :lead))
+    id = add_activity(lead, "Origami")
+    tab = lead.open_tab("/activities/{id}")
+    tab.click("Manage")
+    tab.click("Delete…")
+    is_reviewed = each(true, false)
+    if is_reviewed { review(ann, id, [good(5)]) }
+    tab.click("Delete")
+    if is_reviewed {
+      expect tab.has_text(css("body"), "has reviews, so it can't be deleted. Retire it instead.")
+      expect ann.send(Server.activities.list()).size == 1
+    } else {
+      expect tab.is_visible("There are no activities yet.")
+      expect review(ann, id, [good(5)]) fails e
+        and e.message == "That activity isn't on the list any more."
+    }
+  })
+}
+
+test "of a review and a deletion that race, exactly one is saved" with scenarios {
+  play(() => {
+    simulate(only: [], () => {
+      ((ann, _), (lead, _)) = (invited("ann"), invited("lee", :lead))
+      id = add_activity(lead, "Origami")
+      deleting = Server.activities.delete(Seen.of(lead.send(Server.activities.one(id))))
+      replies = tasks.map_index(2, i => {
+        if i == 0 {
+          ann.post_call(Server.reviews.add(id, good(5)))
+        } else {
+          lead.post_call(deleting)
+        }
+      })
+
+      expect replies.count(reply => reply.status() < 300) == 1
+      expect ann.send(Server.activities.list()).size == own_sessions(ann).size
+    })
   })
 }

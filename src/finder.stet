@@ -28,6 +28,7 @@ pub data Suggestions {
 export query suggest(user: User, db: State, available: Minutes) -> Suggestions {
   var histories = List<History>(), by_id = Map<Text, Suggestion>()
   for (id, activity) in access.activities(db, user) {
+    if activity.is_retired { continue }
     sessions = access.sessions(db, user, id)
     by_id[id] = describe(id, activity, sessions, available)
     histories.push(History { id, sessions })

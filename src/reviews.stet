@@ -26,6 +26,7 @@ export query mine(user: User, db: State, query: Query) -> ServerPage<OwnReview> 
   }))
 }
 
+// A retired activity can be reviewed too, since the session may have begun before it was retired.
 export mutation add(
   user: User,
   edit db: State,

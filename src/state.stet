@@ -13,7 +13,8 @@ import ./roles { Role }
 pub type UserName = Text
   where not it.is_blank() and it.char_count() <= 100, "Enter a name of up to 100 characters."
 
-pub data Activity { details: Details }
+// A retired activity is left out of the ranking, and keeps its reviews.
+pub data Activity { details: Details, is_retired: Bool = false }
 
 pub data ActivityIndexes { title: store.Index<Text> }
 

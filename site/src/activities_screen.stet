@@ -37,7 +37,10 @@ view ActivitiesScreen() at "/activities" in Shell {
 
 view Cell(activity: Listed, field: Text) {
   match field {
-    "title" => <a class="row-link" href="/activities/{activity.id}">{activity.title}</a>
+    "title" => {
+      <a class="row-link" href="/activities/{activity.id}">{activity.title}</a>
+      if activity.is_retired { " " <span class="badge">"Retired"</span> }
+    }
     "subject" => <SubjectTag subject={activity.subject}/>
     "ages" => "{activity.ages.label}"
     "record.overall.total" => "{activity.record.overall.total}"

@@ -1,5 +1,4 @@
 // One activity: how to run it, and how it has gone.
-import icons { Icon }
 import extra/data_table { Query }
 import ../../share/activity { Details }
 import ../../share/session { Minutes }
@@ -8,6 +7,7 @@ import ../../src/activities
 import ../../src/evidence
 import ./evidence_views { BandChart, Figures, ForYourTime, ReviewTable }
 import ./layout { Shell }
+import ./lead_menu { LeadMenu }
 import ./tags { SubjectTag }
 
 view ActivityScreen(
@@ -30,12 +30,14 @@ view ActivityScreen(
     </hgroup>
     <div class="row">
       if @is_lead {
-        <a class="button ghost" href="/activities/{id}/edit"><Icon name={icons.pencil}/>"Edit"</a>
+        <LeadMenu activity={@activity} has_reviews={@reviews.total > 0}/>
       }
       <a class="button" href="/reviews/new?activity={id}">"Review a session"</a>
     </div>
   </header>
-  if minutes is some(available) and @summary.within is some(tally) {
+  if @activity.is_retired {
+    <p class="alert">"This activity is retired, so it's left out of the ranking."</p>
+  } else if minutes is some(available) and @summary.within is some(tally) {
     <ForYourTime available={available} tally={tally}/>
   }
   <div class="with-aside aside-first">

@@ -42,7 +42,8 @@ view NewReviewScreen(activity: Text = "") at "/reviews/new" in Shell {
 
 view ActivityPicker(name: HtmlName, listed: [Listed], initial_id: Str) {
   var search = ""
-  live options = listed.map(it => Option { value: it.id, label: it.title })
+  live offered = listed.filter(it => not it.is_retired or it.id == initial_id)
+  live options = @offered.map(it => Option { value: it.id, label: it.title })
 
   <div>
     <label for="activity">"Activity"</label>
