@@ -17,3 +17,13 @@ pub table Verdict | label: Str {
 }
 
 pub data Session { minutes: Minutes, ending: Ending, verdict: Verdict }
+
+// Returns the minutes for a timed session, or none if it can't have been one.
+pub fn minutes_for(elapsed_ms: Int) -> Minutes? {
+  claim (result is not none) == (0 < elapsed_ms <= 240 * 60_000)
+
+  // It's rounded up, or a session of five and a half minutes would count for someone who has five.
+  claim if result is some(minutes) { (minutes - 1) * 60_000 < elapsed_ms <= minutes * 60_000 }
+
+  Minutes.of(elapsed_ms.ceil_div(60_000))
+}

@@ -175,3 +175,66 @@ test "a teacher's reviews come newest first, a page at a time" with scenarios, t
     expect tab.texts(minutes) == ["2", "1"]
   })
 }
+
+// ## With the timer
+
+test "a timed session outlasts a reload, and fills in its review" with scenarios, test_tabs {
+  play(() => {
+    (lead, _) = invited("lee", :lead)
+    _ = (add_activity(lead, "Haiku"), add_activity(lead, "Origami"))
+    tab = lead.open_tab("/")
+    tab.click("Start Origami")
+    expect tab.is_disabled("Start Haiku")
+    wait(5m + 7s)
+    tab.reload()
+    expect tab.texts(css("[role=timer]")) == ["5:07"]
+
+    tab.click("Cut short")
+    tab.click(role(:radio, "Worthwhile"))
+    tab.click("Save review")
+    expect tab.texts(css("tbody td"))[..4] == ["Origami", "6", "Interrupted", "Worthwhile"]
+    expect tab.count(css(".timer")) == 0
+  })
+}
+
+test "a session that's stopped with no network can be reviewed later" with scenarios, test_tabs {
+  play(() => {
+    (lead, _) = invited("lee", :lead)
+    (haiku, _) = (add_activity(lead, "Haiku"), add_activity(lead, "Origami"))
+    tab = lead.open_tab("/")
+    tab.set_network(:offline)
+    tab.click("Start Origami")
+    wait(150s)
+    tab.click("Finish")
+    wait(20m)
+    tab.set_network(:ok)
+
+    // A review of something else neither uses the timer nor clears it.
+    tab.visit("/reviews/new?activity={haiku}")
+    expect tab.value("Minutes you got") == ""
+    answer(tab, "9", "Finished", "Worthwhile")
+    tab.click("Save review")
+
+    expect tab.is_visible("Finished after 3 min")
+    tab.click("Review it")
+    tab.click(role(:radio, "Not worthwhile"))
+    tab.click("Save review")
+    expect own_sessions(lead) == [bad(3), good(9)]
+  })
+}
+
+test "a forgotten timer suggests no minutes, and can be discarded" with scenarios, test_tabs {
+  play(() => {
+    (lead, _) = invited("lee", :lead)
+    tab = lead.open_tab("/activities/{add_activity(lead, "Origami")}")
+    tab.click("Start Origami")
+    tab.close()
+    wait(5h)
+    later = lead.open_tab("/")
+    later.click("Finish")
+    expect later.value("Minutes you got") == ""
+    later.click("Discard the timer")
+    later.click("Discard")
+    expect later.count(css(".timer")) == 0 and own_sessions(lead).is_empty()
+  })
+}

@@ -9,6 +9,7 @@ import ./evidence_views { BandChart, Figures, ForYourTime, ReviewTable }
 import ./layout { Shell }
 import ./lead_menu { LeadMenu }
 import ./tags { SubjectTag }
+import ./timer { StartButton }
 
 view ActivityScreen(
   id: Text,
@@ -33,6 +34,9 @@ view ActivityScreen(
         <LeadMenu activity={@activity} has_reviews={@reviews.total > 0}/>
       }
       <a class="button" href="/reviews/new?activity={id}">"Review a session"</a>
+      if not @activity.is_retired {
+        <StartButton class="primary" activity_id={id} title={@details.title}/>
+      }
     </div>
   </header>
   if @activity.is_retired {

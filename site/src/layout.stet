@@ -6,6 +6,7 @@ import widgets/dialog
 import widgets/toasts
 import ../../src/account
 import ./sign_in { SignInAgain }
+import ./timer { TimerBar }
 
 // Goes around every screen.
 pub view Layout(children: view()) {
@@ -55,7 +56,10 @@ pub view Shell(children: view()) in Layout {
         <Avatar name={@name}/>
       </a>
     </header>
-    <main class="flow">children()</main>
+    <main class="flow">
+      <TimerBar/>
+      children()
+    </main>
   </div>
   <dialog.ConfirmDialog/>
   <toasts.ToastList/>

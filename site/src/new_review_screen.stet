@@ -9,11 +9,17 @@ import ../../share/session { Session }
 import ../../src/activities { Listed }
 import ./layout { Shell }
 import ./session_fields { SessionFields }
+import ./timer
 import ../../src/reviews
 
 view NewReviewScreen(activity: Text = "") at "/reviews/new" in Shell {
   live listed = await Server.activities.list()
-  var draft = Draft<Session>.blank()
+  live timed = timer.stopped_for(activity)
+  var draft = Draft<Session>.blank().preset((edit new) => {
+    stopped = @timed else return
+    new.ending.set(stopped.ending)
+    if stopped.minutes is some(minutes) { new.minutes.set(minutes) }
+  })
 
   <title>"Review a session"</title>
   <form
@@ -22,6 +28,7 @@ view NewReviewScreen(activity: Text = "") at "/reviews/new" in Shell {
     key={activity}
     on.submit={
       _ = await Server.reviews.add(form)
+      if @timed is not none { timer.clear() }
       toasts.show("Thank you. Your review now counts in the ranking.", kind: :success)
       router.replace("/reviews")
     }

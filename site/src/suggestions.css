@@ -4,7 +4,7 @@ li, h3, p { margin: 0 }
 
 .ranked > li {
   display: grid;
-  grid-template-columns: auto minmax(0, 1fr) 8.5rem;
+  grid-template-columns: auto minmax(0, 1fr) 8.5rem auto;
   gap: 0.75rem 1rem;
   align-items: start;
   padding: 1rem 1.25rem;
@@ -46,9 +46,12 @@ h3 a:hover { text-decoration: underline }
 .bar { width: 100%; height: 0.375rem; border-radius: 1rem; background: var(--border); overflow: hidden }
 .bar rect { fill: var(--tone) }
 
+.ranked .buttons { display: grid; gap: 0.25rem; margin-inline-start: 0.5rem }
+
 @media (max-width: 40rem) {
   .ranked > li { grid-template-columns: auto minmax(0, 1fr); gap: 0.625rem 0.75rem; padding: 1rem }
   .score { grid-column: 2; display: flex; flex-wrap: wrap; align-items: center; gap: 0.25rem 0.5rem }
   .score strong { font-size: 1.375rem }
   .bar { flex: 1 1 2rem }
+  .ranked .buttons { grid-column: 2; grid-template-columns: 1fr 1fr; margin: 0 }
 }

@@ -4,6 +4,7 @@ import ../../share/session { Minutes }
 import ../../share/tally { Tally }
 import ../../src/finder { Suggestion }
 import ./tags { SubjectTag }
+import ./timer { StartButton }
 
 // A share from fewer sessions than this could easily be luck.
 const enough_sessions = 3
@@ -18,6 +19,7 @@ pub view RankedList(suggestions: [Suggestion], first_place: Int, available: Minu
           <Facts suggestion={suggestion}/>
         </div>
         <Score tally={suggestion.record.overall}/>
+        <Buttons suggestion={suggestion}/>
       </li>
     }
   </ol>
@@ -37,6 +39,7 @@ pub view UntriedList(suggestions: [Suggestion], available: Minutes) {
             }
           </p>
         </div>
+        <Buttons suggestion={suggestion}/>
       </li>
     }
   </ul>
@@ -77,5 +80,18 @@ view Score(tally: Tally) {
     <svg class="bar" aria-hidden="true"><rect width="{@percent}%" height="100%"/></svg>
     <small>"{tally.worthwhile} of {tally.total} worthwhile"</small>
     if tally.total < enough_sessions { <span class="badge warning">"Little evidence"</span> }
+  </div>
+}
+
+view Buttons(suggestion: Suggestion) {
+  <div class="row buttons">
+    <StartButton activity_id={suggestion.id} title={suggestion.title}/>
+    <a
+      class="button ghost"
+      href="/reviews/new?activity={suggestion.id}"
+      aria-label="Review {suggestion.title}"
+    >
+      "Review"
+    </a>
   </div>
 }

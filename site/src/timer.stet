@@ -1,0 +1,98 @@
+// Times a session, so that a teacher who is hurried out of a room needn't guess the minutes. The
+// timer is kept on the device until its review is saved, so it needs no network and outlasts a
+// reload. The server never hears of it.
+import icons { Icon }
+import json { Json }
+import router
+import storage
+import widgets/dialog
+import ../../share/session { Ending, Minutes, minutes_for }
+
+// `minutes` is none if the timer was left running for longer than a session can be.
+pub data Stopped { minutes: Minutes?, ending: Ending }
+
+data Timer { activity_id: Text, title: Text, started_at: Moment, stopped: Stopped? = none }
+
+Timer is Json
+
+live timer = storage.slot<Timer?>("timer", none)
+
+// Returns how the timed session ended, if it was of this activity and is waiting for its review.
+pub fn stopped_for(activity_id: Str) -> Stopped? {
+  current = try @timer.value
+  if current.activity_id == activity_id { current.stopped } else { none }
+}
+
+pub fn clear() { @timer.set(none) }
+
+// There's one timer, so this is disabled until the last session has been reviewed or discarded.
+pub view StartButton(activity_id: Str, title: Str, ...button) {
+  <button
+    aria-label="Start {title}"
+    disabled={@timer.value is not none}
+    on.click={@timer.set(Timer { activity_id, title, started_at: Clock.now() })}
+    ...
+  >
+    <Icon name={icons.timer}/>
+    "Start"
+  </button>
+}
+
+pub view TimerBar() {
+  current = @timer.value else return
+
+  <aside class="timer" aria-label="Timer">
+    <strong class="title">{current.title}</strong>
+    <button class="ghost icon discard" aria-label="Discard the timer" on.click={discard()}>
+      <Icon name={icons.x}/>
+    </button>
+    if current.stopped is some(stopped) {
+      <Waiting activity_id={current.activity_id} stopped={stopped}/>
+    } else {
+      <Running started_at={current.started_at}/>
+    }
+  </aside>
+}
+
+view Running(started_at: Moment) {
+  var now = Clock.now()
+  live seconds = max(0, (@now - started_at).ms() / 1_000)
+
+  task tick {
+    loop {
+      await sleep(1s)
+      @now = Clock.now()
+    }
+  }
+
+  <span class="clock number" role="timer">"{@seconds / 60}:{(@seconds % 60).zero_pad(2)}"</span>
+  <div class="row">
+    <button on.click={stop(:interrupted)}><Icon name={icons.scissors}/>"Cut short"</button>
+    <button on.click={stop(:finished)}><Icon name={icons.flag}/>"Finish"</button>
+  </div>
+}
+
+view Waiting(activity_id: Str, stopped: Stopped) {
+  <span class="clock">
+    {stopped.ending.label}
+    if stopped.minutes is some(minutes) { " after {minutes} min" }
+  </span>
+  if router.segments() != ["reviews", "new"] {
+    <div class="row">
+      <a class="button" href="/reviews/new?activity={activity_id}">"Review it"</a>
+    </div>
+  }
+}
+
+action stop(ending: Ending) {
+  current = copy (@timer.value else return)
+  stopped = Stopped { minutes: minutes_for((Clock.now() - current.started_at).ms()), ending }
+  @timer.set(Timer { ..current, stopped })
+  router.push("/reviews/new?activity={current.activity_id}")
+}
+
+action discard() {
+  skip if running
+
+  if await dialog.confirm("Discard this timer without a review?", accept: "Discard") { clear() }
+}
