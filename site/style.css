@@ -10,7 +10,13 @@
 }
 
 /* A main column with a narrower one beside it, which are stacked on a small screen. */
-.with-aside { display: grid; gap: 2rem; align-items: start; grid-template-columns: minmax(0, 1fr) }
+.with-aside {
+  display: grid;
+  grid-template-columns: minmax(0, 1fr);
+  gap: 2rem;
+  align-items: start;
+  margin-top: 1.75rem;
+}
 @media (min-width: 60rem) {
   .with-aside { grid-template-columns: minmax(0, 1fr) 20rem }
   .with-aside.aside-first { grid-template-columns: 20rem minmax(0, 1fr) }
@@ -18,11 +24,21 @@
 
 /* A form that has a screen to itself, and two fields that share a line in it. */
 form.single { width: 100%; max-width: 36rem; margin-inline: auto }
+form.single [role=combobox] { width: 100%; margin-top: 0.25rem }
 .pair { display: grid; gap: 1rem; align-items: start; grid-template-columns: 1fr 1fr }
 
-.subject { display: inline-flex; align-items: center; gap: 0.375em }
-.subject svg { color: var(--primary-text) }
+.subject { white-space: nowrap }
+.subject svg { margin-inline-end: 0.375em; color: var(--primary-text) }
+.instructions { --gap: 0.5rem }
+.instructions h3 { margin-top: 0.75rem }
 .instructions p { white-space: pre-line; overflow-wrap: anywhere }
+
+h1 { overflow-wrap: anywhere }
+.columns { align-items: start }
+.timer + * { margin-top: 1.75rem }
+
+/* This keeps a toast clear of the links along the bottom of a phone. */
+@media (max-width: 48rem) { .toasts { --toasts-inset: auto 1rem 5rem auto } }
 
 .account-link { color: inherit; text-decoration: none; flex-wrap: nowrap }
 

@@ -27,7 +27,9 @@ view ActivityScreen(
   <header>
     <hgroup>
       <h1>{@details.title}</h1>
-      <p class="row"><SubjectTag subject={@details.subject}/><span>{@details.ages.label}</span></p>
+      <p class="row" style.gap="1rem">
+        <SubjectTag subject={@details.subject}/><span>{@details.ages.label}</span>
+      </p>
     </hgroup>
     <div class="row">
       if @is_lead {

@@ -8,8 +8,7 @@
   padding-inline: 16%;
   border-bottom: 1px solid var(--input);
 }
-.chart strong { font-size: clamp(0.625rem, 2.6vw, 0.875rem); white-space: nowrap }
-.chart small { font-size: clamp(0.6875rem, 3vw, 0.875rem) }
+.chart strong, .chart small { font-size: clamp(0.75rem, 3vw, 0.875rem) }
 
 /* The two differ in lightness as well as in hue, for readers who can't tell green from orange. */
 .worthwhile { --fill: var(--worthwhile) }
@@ -25,4 +24,13 @@ rect { fill: var(--fill) }
   margin-inline-end: 0.375em;
   border-radius: 0.2em;
   background: var(--fill);
+}
+
+.alert { max-width: none }
+
+@media (max-width: 40rem) {
+  .stats { display: grid; grid-template-columns: repeat(3, minmax(0, 1fr)); gap: 0.75rem }
+  .stats dt { font-size: 0.8125rem }
+  .stats dd { font-size: 1.25rem }
+  .unit { display: block }
 }

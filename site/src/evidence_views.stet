@@ -60,7 +60,7 @@ pub view BandChart(bands: [Band]) {
             } else {
               "{band.shortest}–{band.longest}"
             }
-            " min"
+            <span class="unit">" min"</span>
           </strong>
           <small>{fraction(band.tally)}</small>
         </li>

@@ -5,7 +5,6 @@
   align-items: end;
   justify-content: space-between;
   padding: clamp(1rem, 3vw, 1.75rem);
-  margin-bottom: 0.5rem;
   border-radius: calc(var(--radius) * 2);
   background: color-mix(in oklab, var(--primary) 10%, var(--background));
 }

@@ -62,20 +62,22 @@ view Buttons(own: OwnReview, on.edit) {
   live decision = calls.deciding_on(own.review)
   live name = "your {own.review.session.minutes}-minute review of {own.title}"
 
-  <button class="ghost icon" aria-label="Edit {@name}" on.click={on.edit()}>
-    <Icon name={icons.pencil}/>
-  </button>
-  <button
-    class="ghost icon"
-    aria-label="Delete {@name}"
-    on.click={
-      if await dialog.confirm("Delete {@name}?", accept: "Delete", is_destructive: true) {
-        await Server.reviews.delete(@decision.seen)
+  <div class="row buttons">
+    <button class="ghost icon" aria-label="Edit {@name}" on.click={on.edit()}>
+      <Icon name={icons.pencil}/>
+    </button>
+    <button
+      class="ghost icon"
+      aria-label="Delete {@name}"
+      on.click={
+        if await dialog.confirm("Delete {@name}?", accept: "Delete", is_destructive: true) {
+          await Server.reviews.delete(@decision.seen)
+        }
       }
-    }
-  >
-    <Icon name={icons.trash}/>
-  </button>
+    >
+      <Icon name={icons.trash}/>
+    </button>
+  </div>
 }
 
 view ReviewEditor(own: OwnReview, on.close) {

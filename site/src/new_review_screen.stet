@@ -29,7 +29,7 @@ view NewReviewScreen(activity: Text = "") at "/reviews/new" in Shell {
     on.submit={
       _ = await Server.reviews.add(form)
       if @timed is not none { timer.clear() }
-      toasts.show("Thank you. Your review now counts in the ranking.", kind: :success)
+      toasts.show("Your review has been saved.", kind: :success)
       router.replace("/reviews")
     }
   >

@@ -13,7 +13,7 @@
   color: var(--primary-foreground);
   box-shadow: 0 0.25rem 1rem rgb(0 0 0 / 20%);
 }
-.title { flex: 1; min-width: 0; overflow-wrap: anywhere }
+.title { flex: 1; min-width: 0; color: inherit; font-weight: 600; overflow-wrap: anywhere }
 .clock.number { font-size: 1.5rem; font-weight: 600 }
 .row { flex-wrap: nowrap }
 .row > * { min-height: 2.75rem; color: var(--foreground); background: var(--card) }

@@ -42,7 +42,7 @@ pub view TimerBar() {
   current = @timer.value else return
 
   <aside class="timer" aria-label="Timer">
-    <strong class="title">{current.title}</strong>
+    <a class="title" href="/activities/{current.activity_id}">{current.title}</a>
     <button class="ghost icon discard" aria-label="Discard the timer" on.click={discard()}>
       <Icon name={icons.x}/>
     </button>
