@@ -1,6 +1,7 @@
 import tasks
 import test_tabs { css }
-import server/scenarios { TestClient, anonymous, becomes_true }
+import server/scenarios { TestClient, anonymous, becomes_true, wait }
+import ./account { signed_in }
 import ./finder { groups }
 import ./main { play }
 import ./people { invited }
@@ -122,6 +123,9 @@ test "a retired activity leaves the ranking, and comes back with its reviews"
 
     ward = ann.open_tab("/")
     expect groups(ward) == " /  / Haiku"
+    picker = ann.open_tab("/reviews/new")
+    picker.type("Activity", "i")
+    expect picker.texts(css("[role=option]")) == ["Haiku"]
     review(ann, id, [good(6)])  // Her session had already begun.
     office.click("Manage")
     office.click("Bring back")
@@ -168,5 +172,21 @@ test "of a review and a deletion that race, exactly one is saved" with scenarios
       expect replies.count(reply => reply.status() < 300) == 1
       expect ann.send(Server.activities.list()).size == own_sessions(ann).size
     })
+  })
+}
+
+test "a lead teacher who is demoted can't save the form that they had open"
+    with scenarios, test_tabs {
+  play(() => {
+    (lead, lead_id) = invited("lee", :lead)
+    tab = lead.open_tab("/activities/new")
+    tab.type("Title", "Origami")
+    tab.type("Subject", "art")
+    tab.set_network(:late_request(2s))
+    tab.click("Add to the list")
+    signed_in("admin").send(Server.people.set_role(lead_id, :teacher))
+    wait(1m)
+    expect lead.send(Server.activities.list()).is_empty()
+    expect tab.is_visible("Only a lead teacher can change the list of activities.")
   })
 }

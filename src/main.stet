@@ -17,7 +17,7 @@ import ./people
 import ./routes
 import ./state { database }
 
-// Nothing else can read when a review was written.
+// Nothing else can look inside a review's `written_at`.
 claim never uses private_rows.read_as except [access.written_at]
 
 fn main() {

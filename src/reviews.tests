@@ -6,6 +6,7 @@ import ./activities { add_activity }
 import ./main { play }
 import ./people { invited }
 import ./finder
+import ./evidence
 
 pub fn good(minutes: Minutes, ending: Ending = :finished) -> Session {
   Session { minutes, ending, verdict: :worthwhile }
@@ -73,6 +74,29 @@ test "the server refuses minutes that aren't whole, or from 1 to 240" with scena
         lead.post("/_calls/reviews/add", `{"activity_id":"` + id + `","session":` + session + "}")
       expect reply.status() == if minutes is "1" | "240" { 200 } else { 400 }
     }
+  })
+}
+
+test "a note that's slipped into a review isn't kept" with scenarios {
+  play(() => {
+    (lead, _) = invited("lee", :lead)
+    id = add_activity(lead, "Origami")
+    session = `{"minutes":5,"ending":"finished","verdict":"worthwhile","note":"Sam in bed 4"}`
+    reply =
+      lead.post("/_calls/reviews/add", `{"activity_id":"` + id + `","session":` + session + "}")
+    expect reply.status() == 400 and own_sessions(lead).is_empty()
+  })
+}
+
+test "a teacher who has left can't review, and their reviews still count" with scenarios {
+  play(() => {
+    ((ann, ann_id), (lead, _)) = (invited("ann"), invited("lee", :lead))
+    id = add_activity(lead, "Origami")
+    review(ann, id, [good(5)])
+    lead.send(Server.people.set_disabled(ann_id, true))
+    expect review(ann, id, [bad(5)]) fails e and e.kind is :signed_out
+    expect lead.send(Server.evidence.reviews(id, Query {})).rows.map(it => it.author) == ["ann"]
+    expect lead.send(Server.finder.suggest(5)).went_well.size == 1
   })
 }
 

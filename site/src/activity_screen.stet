@@ -35,7 +35,9 @@ view ActivityScreen(
       if @is_lead {
         <LeadMenu activity={@activity} has_reviews={@reviews.total > 0}/>
       }
-      <a class="button" href="/reviews/new?activity={id}">"Review a session"</a>
+      <a class="button" href="/reviews/new?activity={id}" aria-label="Review a session">
+        <span>"Review" <span class="wide-only">" a session"</span></span>
+      </a>
       if not @activity.is_retired {
         <StartButton class="primary" activity_id={id} title={@details.title}/>
       }
