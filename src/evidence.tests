@@ -1,10 +1,18 @@
-import test_tabs { css }
+import test_tabs { BrowserTab, css }
 import server/scenarios { anonymous, wait }
 import server/two_worlds
 import ./activities { add_activity }
 import ./main { play }
 import ./people { invited }
 import ./reviews { bad, good, review }
+
+// Gives the top and the height of one part of each of the chart's columns.
+fn bars(tab: BrowserTab, part: Str) -> Text {
+  columns = List.filled_by(6, i => css(".chart li:nth-child({i + 1}) .{part}"))
+  columns
+    .map(bar => "{tab.attribute(bar, "y") else ""}+{tab.attribute(bar, "height") else ""}")
+    .join(" ")
+}
 
 test "an activity's figures, chart and table match its reviews" with scenarios, test_tabs {
   play(() => {
@@ -19,14 +27,8 @@ test "an activity's figures, chart and table match its reviews" with scenarios, 
     expect tab.texts(css(".chart strong"))
       == ["1–5 min", "6–10 min", "11–15 min", "16–20 min", "21–30 min", "31+ min"]
     expect tab.texts(css(".chart small")) == ["0 of 1", "3 of 4", "–", "–", "1 of 1", "1 of 1"]
-    heights = ["worthwhile", "not-worthwhile"].map(
-      part => [1, 2, 3, 5]
-        .map(column => {
-          tab.attribute(css(".chart li:nth-child({column}) .{part}"), "height") else ""
-        })
-        .join(" ")
-    )
-    expect heights == ["0% 75% 0% 25%", "25% 25% 0% 0%"]
+    expect bars(tab, "worthwhile") == "100%+0% 25%+75% 100%+0% 100%+0% 75%+25% 75%+25%"
+    expect bars(tab, "not-worthwhile") == "75%+25% 0%+25% 100%+0% 100%+0% 75%+0% 75%+0%"
 
     expect tab.texts(css("tbody td")).chunks(4).map(row => row.join(", ")) == [
       "lee, 5, Interrupted, Not worthwhile",

@@ -17,7 +17,7 @@ fn fill_list(lead: TestClient, colleague: TestClient) {
   review(lead, add_activity(lead, "Chess"), [bad(5, :interrupted), good(20), good(25), good(30)])
   haiku = add_activity(lead, "Haiku")
   review(lead, haiku, [good(10), bad(3, :interrupted), bad(30), bad(30)])
-  review(colleague, haiku, [good(6, :interrupted), bad(12, :interrupted)])
+  review(colleague, haiku, [good(6, :interrupted), bad(11, :interrupted)])
   review(colleague, add_activity(lead, "Riddles"), [good(4)])
   _ = add_activity(lead, "Atlas")
 }
