@@ -20,13 +20,13 @@ The brief is silent on these. Each says what the app does until the owner decide
 
 ### The child
 - Nothing about the child is recorded. A review holds the activity, the minutes, whether it was interrupted, whether it was worthwhile, who wrote it and when. It has no place to type anything else.
-- Only its author is shown when a review was written, since a teacher and a time together could point to a child.
+- Only its author is shown the time that a review was written, since a teacher and a time together could point to a child.
 
 ### The ranking
 - Activities are ranked by the share of their sessions, as long as the time available or shorter, that were worthwhile.
 - A session longer than the time available never counts in an activity's favor. It doesn't count against it or settle a tie either.
 - An activity with no session short enough is listed as untried, apart from those that went badly.
-- Every activity in use is listed exactly once.
+- Every activity that isn't retired is listed exactly once.
 
 ### The list
 - Every review is of an activity on the list, so an activity that has reviews can't be deleted.
