@@ -157,10 +157,10 @@ test "an activity is deleted, unless a review has come in meanwhile" with scenar
 
 test "of a review and a deletion that race, exactly one is saved" with scenarios {
   play(() => {
+    ((ann, _), (lead, _)) = (invited("ann"), invited("lee", :lead))
+    id = add_activity(lead, "Origami")
+    deleting = Server.activities.delete(Seen.of(lead.send(Server.activities.one(id))))
     simulate(only: [], () => {
-      ((ann, _), (lead, _)) = (invited("ann"), invited("lee", :lead))
-      id = add_activity(lead, "Origami")
-      deleting = Server.activities.delete(Seen.of(lead.send(Server.activities.one(id))))
       replies = tasks.map_index(2, i => {
         if i == 0 {
           ann.post_call(Server.reviews.add(id, good(5)))
