@@ -30,6 +30,7 @@ The brief is silent on these. Each says what the app does until the owner decide
 
 ### The list
 - Every review is of an activity on the list, so an activity that has reviews can't be deleted.
+- A review stays with its activity, and keeps the time that it was first saved. To move one, its author deletes it and writes another.
 - No two activities have the same title.
 
 ## Other rules that a user would notice
@@ -38,5 +39,4 @@ The brief is silent on these. Each says what the app does until the owner decide
 - A percentage is rounded down, so 100% means every time.
 - The subject and age filters stay in the open page. They're never sent or stored, and an activity for any age passes every age filter.
 - A lead teacher can retire an activity and bring it back. It's left out of the ranking meanwhile, and keeps its reviews and its title. It can still be reviewed from its own screen, since a session may have been under way.
-- A review stays with its activity. To move one, its author deletes it and writes another.
 - A teacher has one timer on each device. It rounds up to a whole minute, and suggests no minutes if it ran for over 240. It stays until its review is saved, it's discarded, or they sign out.

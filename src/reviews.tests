@@ -45,6 +45,18 @@ test "only its author can edit or delete a review, whatever the other's role" wi
   })
 }
 
+test "an edit changes a review's answers, and not its activity or its time" with scenarios {
+  play(() => {
+    (lead, _) = invited("lee", :lead)
+    id = lead.send(Server.reviews.add(add_activity(lead, "Origami"), good(5)))
+    written = copy lead.send(Server.reviews.mine(Query {})).rows[0]
+    wait(1h)
+    _ = lead.send(Server.reviews.update(id, Edit.of(good(5), bad(9))))
+    expect lead.send(Server.reviews.mine(Query {})).rows
+      == [OwnReview { ..written, review: Review { id, session: bad(9) } }]
+  })
+}
+
 test "a screen that's behind can't overwrite or delete a newer edit" with scenarios {
   play(() => {
     (lead, _) = invited("lee", :lead)

@@ -95,6 +95,21 @@ pub State is saved_state.Stored {
     is_author = reviews.all_new_values(before.reviews, it => it.author_id, id => id == tx.user_id)
     kept_authors = tx.keeps_rule("nobody can write a review in a colleague's name", is_author)
     proved require kept_authors
+
+    stays_with_activity = reviews.all_changes(before.reviews, (_, earlier, later) => {
+      earlier is none or later is none or earlier?.activity_id == later?.activity_id
+    })
+
+    kept_activity = tx.keeps_rule("a review stays with its activity", stays_with_activity)
+    proved require kept_activity
+
+    keeps_time = reviews.all_changes(before.reviews, (_, earlier, later) => {
+      first_saved = earlier?.written_at else Private<Moment>(tx.user_id, tx.now)
+      later is none or later?.written_at == first_saved
+    })
+
+    kept_time = tx.keeps_rule("a review has the time that it was first saved", keeps_time)
+    proved require kept_time
   }
 
   // These run after every change too, and a new release tests them on the rows that it starts with.

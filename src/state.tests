@@ -5,19 +5,26 @@ fn an_activity(title: Str) -> Activity {
   Activity { details: Details { title, subject: :art, ages: :any_age, materials: "", steps: "" } }
 }
 
-fn a_review(author_id: Str, activity_id: Str = "origami", minutes: Int = 5) -> Review {
+const today = Moment.epoch() + 24h
+
+fn a_review(
+  author_id: Str,
+  activity_id: Str = "origami",
+  minutes: Int = 5,
+  at: Moment = today,
+) -> Review {
   session = Session { minutes, ending: :finished, verdict: :worthwhile }
-  Review { author_id, activity_id, session, written_at: Private(author_id, Moment.epoch()) }
+  Review { author_id, activity_id, session, written_at: Private(author_id, at) }
 }
 
 // Returns whether the rules let `user_id` make this edit, starting from a State with two
-// activities, in which Ann has reviewed origami.
-fn is_allowed(user_id: Str, role: Int = 0, make_edit: fn(edit State)) -> Bool {
+// activities, in which Ann has reviewed origami today.
+fn is_allowed(user_id: Str, role: Int = 0, now: Moment = today, make_edit: fn(edit State)) -> Bool {
   var before = State {}
   before.activities.insert("origami", an_activity("Origami"))
   before.activities.insert("haiku", an_activity("Haiku"))
   before.reviews.insert("1", a_review("ann"))
-  var after = copy before, tx = saved_state.fake_tx(user_id, Moment.epoch(), role)
+  var after = copy before, tx = saved_state.fake_tx(user_id, now, role)
   make_edit(edit after)
   saved_state.run_rules(before, after, edit tx)
   tx.broken_rule is none  // It's an Error, whose text() is the rule's message, or else its name.
@@ -50,6 +57,21 @@ test "nobody can write a review in a colleague's name" {
   expect is_allowed("bo", db => db.reviews.put("2", a_review("bo")))
   expect not is_allowed("bo", Role.admin.rank(), db => db.reviews.put("2", a_review("ann")))
   expect not is_allowed("ann", db => db.reviews.put("1", a_review("bo")))
+}
+
+test "a review stays with its activity" {
+  expect not is_allowed("ann", db => db.reviews.put("1", a_review("ann", "haiku")))
+  expect is_allowed("ann", db => {
+    db.reviews.remove("1")
+    db.reviews.put("2", a_review("ann", "haiku"))
+  })
+}
+
+test "a review has the time that it was first saved" {
+  (now, at) = (today + 1h, each(today - 1h, today, today + 1h, today + 2h))
+  saved = a_review("ann", minutes: 9, at: at)
+  expect is_allowed("ann", now: now, db => db.reviews.put("1", saved)) == (at == today)
+  expect is_allowed("ann", now: now, db => db.reviews.put("2", saved)) == (at == now)
 }
 
 test "every review is of an activity on the list" {
