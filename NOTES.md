@@ -31,10 +31,12 @@ The brief is silent on these. Each says what the app does until the owner decide
 ### The list
 - Every review is of an activity on the list, so an activity that has reviews can't be deleted.
 - A review stays with its activity, and keeps the time that it was first saved. To move one, its author deletes it and writes another.
-- No two activities have the same title.
+- No activity can be given another's title, even a retired one's.
 
 ## Other rules that a user would notice
 - Minutes are whole numbers from 1 to 240.
+- Two titles are the same if they differ only in case, spaces, invisible characters, or common Greek and Cyrillic look-alikes of Latin letters. Accents and punctuation count. A title is refused if it's invisible, or has a character that changes the direction of text.
+- Two activities that an earlier release let share a title are both kept. An edit to either has to give it a new one.
 - Of two activities with the same share, more sessions put a good one higher and a bad one lower. At exactly half, or with the same counts, they go by title.
 - A percentage is rounded down, so 100% means every time.
 - The subject and age filters stay in the open page. They're never sent or stored, and an activity for any age passes every age filter.

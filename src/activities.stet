@@ -1,11 +1,11 @@
 // The list of activities, which lead teachers keep.
 import calls { Edit, Seen }
 import fields
-import unicode
 import server/backend { Staff, Tx, User }
 import ../share/activity { Ages, Details, Subject }
 import ../share/tally { Record }
 import ./access
+import ./spelling
 import ./state { State }
 
 // An activity as its own screen shows it.
@@ -41,7 +41,7 @@ export query one(user: User, db: State, id: Text) -> Activity {
 
 export mutation add(_: Staff, edit db: State, edit tx: Tx, details: Details) -> Text {
   id = tx.new_id()
-  check_title_is_free(db, details.title, id)
+  check_title(db, details.title, id)
   db.activities.insert(id, state.Activity { details })
   id
 }
@@ -49,7 +49,7 @@ export mutation add(_: Staff, edit db: State, edit tx: Tx, details: Details) -> 
 export mutation update(lead: Staff, edit db: State, id: Text, change: Edit<Details>) -> Details {
   var saved = access.activity_to_change(db, lead, id)
   saved.details = change.over(saved.details)
-  check_title_is_free(db, saved.details.title, id)
+  check_title(db, saved.details.title, id)
   db.activities.put(id, saved)
   saved.details
 }
@@ -72,10 +72,12 @@ export mutation delete(lead: Staff, edit db: State, seen: Seen<Activity>) {
   db.activities.remove(id)
 }
 
-// The index would refuse a second use too, but not in words that a teacher would understand.
-fn check_title_is_free(db: State, title: Str, own_id: Str) {
-  (holder_id, _) = db.activities.find(it => it.title, unicode.name_key(title)) else return
-  if holder_id != own_id {
+// `State.rules` would refuse a second use too, but not in words that a teacher would understand.
+fn check_title(db: State, title: Str, own_id: Str) {
+  spelling.check_is_readable(title, "title")
+  key = spelling.key(title)
+  is_own = db.activities.get(own_id) is some(own) and spelling.key(own.details.title) == key
+  if db.activities.count_by(it => it.title, key) > Int(is_own) {
     fail calls.invalid("There's already an activity with that title.", field: "title")
   }
 }

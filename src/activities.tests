@@ -67,6 +67,34 @@ test "a title that's blank or taken is explained, and what was typed stays"
   })
 }
 
+test "a title that only looks different is taken, even by a retired activity" with scenarios {
+  play(() => {
+    (lead, _) = invited("lee", :lead)
+    (boats, origami) = (add_activity(lead, "Paper boats"), add_activity(lead, "Origami"))
+    lead.send(
+      Server.activities.set_retired(Seen.of(lead.send(Server.activities.one(origami))), true)
+    )
+    chess = add_activity(lead, "Chess")
+    taken = "There's already an activity with that title."
+    hidden = "That has hidden characters in it. Please type it again."
+    for (title, refusal) in [
+      ("Paper  boats", taken),
+      ("Ori\u{200B}gami", taken),
+      ("\u{202E}imagirO", hidden),
+      ("\u{3164}", hidden),
+    ] {
+      expect add_activity(lead, title) fails e and e.message == refusal
+      renaming = Edit.of(details_for("Chess"), details_for(title))
+      expect lead.send(Server.activities.update(chess, renaming)) fails e and e.message == refusal
+    }
+
+    respelling = Edit.of(details_for("Paper boats"), details_for("Paper Boats"))
+    _ = lead.send(Server.activities.update(boats, respelling))
+    expect lead.send(Server.activities.list()).map(it => it.title)
+      == ["Chess", "Origami", "Paper Boats"]
+  })
+}
+
 test "a teacher isn't offered a way to change the list, and the server refuses them too"
     with scenarios, test_tabs {
   play(() => {

@@ -1,6 +1,5 @@
 // What the server saves, and the rules that it follows. Rows are held in memory, and each change is
 // synced to a log on disk before the reply is sent.
-import unicode
 import server/members
 import server/private_rows { Private }
 import server/saved_state
@@ -8,6 +7,7 @@ import server/store
 import ../share/activity { Details }
 import ../share/session { Session }
 import ./roles { Role }
+import ./spelling
 
 // A form shows the message that follows each `where`.
 pub type UserName = Text
@@ -16,11 +16,13 @@ pub type UserName = Text
 // A retired activity is left out of the ranking, and keeps its reviews.
 pub data Activity { details: Details, is_retired: Bool = false }
 
+// `rules` keeps titles apart. With a unique index, a server wouldn't start on look-alikes that an
+// earlier release had let in.
 pub data ActivityIndexes { title: store.Index<Text> }
 
 pub ActivityIndexes is store.Indexes<Text, Activity> {
   fn add_keys(edit self, _id: Text, activity: Activity) {
-    @title.add_unique(unicode.name_key(activity.details.title))
+    @title.add(spelling.key(activity.details.title))
   }
 }
 
@@ -87,6 +89,15 @@ pub State is saved_state.Stored {
       is_list_untouched or tx.role >= Role.lead.rank(),
     )
     proved require kept_list
+
+    are_titles_apart = activities.all_new_values(
+      before.activities,
+      it => spelling.key(it.details.title),
+      key => activities.count_by(it => it.title, key) == 1,
+    )
+
+    kept_titles = tx.keeps_rule("no activity is given another's title", are_titles_apart)
+    proved require kept_titles
 
     only_own_reviews = reviews.all_old_rows(before.reviews, it => it.author_id == tx.user_id)
     kept_reviews = tx.keeps_rule("only its author can edit or delete a review", only_own_reviews)

@@ -44,6 +44,13 @@ test "only a lead teacher can change the list of activities" {
   expect is_allowed("bo", rank, db => db.activities.remove("haiku")) == is_lead
 }
 
+test "no activity is given another's title" {
+  (id, lead) = (each("haiku", "new"), Role.lead.rank())
+  title = each("Origami", "ORIGAMI", "Ori\u{200B}gami")
+  expect not is_allowed("bo", lead, db => db.activities.put(id, an_activity(title)))
+  expect is_allowed("bo", lead, db => db.activities.put("origami", an_activity(title)))
+}
+
 test "only its author can edit or delete a review" {
   (user_id, rank) = (each("ann", "bo", ""), each(Role.teacher, Role.lead, Role.admin).rank())
   is_author = user_id == "ann"

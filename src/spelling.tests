@@ -1,0 +1,50 @@
+test "texts that look alike have one key" {
+  (text, look_alike) = each(
+    ("Paper boats", "Paper  boats"),
+    ("Paper boats", " PAPER\tboats\n"),
+    ("Paper boats", "Paper\u{A0}boats"),         // a no-break space
+    ("Paper boats", "Paper\u{2800}boats"),       // a blank braille cell
+    ("Paper boats", "Paper\u{3164}boats"),       // a Hangul filler
+    ("Origami", "Ori\u{200B}gami"),              // a zero-width space
+    ("Origami", "Ori\u{200A}gami"),              // a hair space
+    ("Origami", "Ori\u{AD}gami\u{FE0F}\u{7F}"),  // a soft hyphen, a selector and a control
+    ("Origami", "\u{FF2F}rigami"),               // a wide O
+    ("Origami", "\u{39F}rig\u{430}mi"),          // a Greek O and a Cyrillic a
+    ("Caf\u{E9}", "Cafe\u{301}"),
+    ("Caf\u{E9}", "Caf\u{435}\u{200D}\u{301}"),  // a Cyrillic e, and a joiner before its accent
+  )
+  expect key(text) == key(look_alike)
+}
+
+test "texts that a reader can tell apart have different keys" {
+  texts = [
+    "Ann", "Anna", "Ann B", "Ann B.", "Rene", "René", "Анна", "Άννα", "安", "Unit 1", "Unit 2",
+  ]
+  expect Set.of(texts.map(it => key(it))).size == texts.size
+}
+
+test "every Greek or Cyrillic capital that looks like a Latin one is taken for it" {
+  expect key("ΑΒΕΖΗΙͿΚΜΝΟΡΤΥΧ") == key("ABEZHIJKMNOPTYX")
+  expect key("АВСЕНІЈКМОРԚЅТԜХУ һԁ") == key("ABCEHIJKMOPQSTWXY hd")
+}
+
+test "a character that isn't drawn changes no key" (start: Text, end: Text) {
+  hidden = each(" ", "\u{200B}", "\u{34F}", "\u{2060}", "\u{FEFF}")
+  expect key(start + hidden + end) == key(start + end)
+}
+
+// Titles used to be compared by `name_key`, so this shows that nothing it refused is now let in.
+test "case and the form of an accent change no key" (text: Text) {
+  expect key(unicode.name_key(text)) == key(text)
+}
+
+test "text that's invisible, or may be drawn backward, is refused" {
+  for text in ["\u{200B}", "\u{3164} ", "\u{202E}nna", "\u{2067}n\u{2069}"] {
+    expect check_is_readable(text, "name") fails _
+  }
+
+  // Persian needs its joiners, and an emoji its selector.
+  for text in ["Ann", "علی\u{200C}رضا", "\u{2702}\u{FE0F}"] {
+    expect check_is_readable(text, "name") succeeds
+  }
+}
