@@ -7,6 +7,7 @@ The brief is silent on these. Each says what the app does until the owner decide
 - **Where does "went badly" begin?** When fewer than half of the sessions that count were worthwhile.
 - **Should an interruption change the ranking?** It doesn't. A session that was cut short counts by its minutes and its verdict, like any other. How those sessions went is shown beside the ranking.
 - **Should a lead teacher be able to remove a mistaken review by someone who has left?** Nobody can, since teachers edit only their own. A leaver's reviews go on counting.
+- **Should a name stay reserved once its owner has changed it?** It doesn't. Their reviews move to their new name at once, and a colleague may then take the old one. Nor is a near match refused, such as "Ann B" beside "Ann B.", or "lan" beside "Ian".
 
 ## Rules that always hold
 
@@ -16,7 +17,7 @@ The brief is silent on these. Each says what the app does until the owner decide
 - A lead teacher also keeps the list of activities, and invites and disables teachers. Nobody below a lead teacher can change the list.
 - An admin can do all that a lead teacher can, and gives out roles.
 - Only its author can edit or delete a review. That holds for lead teachers and admins too.
-- Nobody can write a review in a colleague's name.
+- Nobody can write a review in a colleague's name. It's saved under their own account, and nobody can be given a name that a colleague has, even one who has left or has only been invited.
 
 ### The child
 - Nothing about the child is recorded. A review holds the activity, the minutes, whether it was interrupted, whether it was worthwhile, who wrote it and when. It has no place to type anything else.
@@ -35,8 +36,9 @@ The brief is silent on these. Each says what the app does until the owner decide
 
 ## Other rules that a user would notice
 - Minutes are whole numbers from 1 to 240.
-- Two titles are the same if they differ only in case, spaces, invisible characters, or common Greek and Cyrillic look-alikes of Latin letters. Accents and punctuation count. A title is refused if it's invisible, or has a character that changes the direction of text.
-- Two activities that an earlier release let share a title are both kept. An edit to either has to give it a new one.
+- Two titles, or two people's names, are the same if they differ only in case, spaces, invisible characters, or common Greek and Cyrillic look-alikes of Latin letters. Accents and punctuation count. One is refused if it's invisible, or has a character that changes the direction of text.
+- Two activities that an earlier release let share a title are both kept. An edit to either has to give it a new one. Two people who already share a name keep it, until one of them changes theirs.
+- An admin who is added by ADMIN_EMAIL is called "Admin", or if that's taken "Admin 2", and so on.
 - Of two activities with the same share, more sessions put a good one higher and a bad one lower. At exactly half, or with the same counts, they go by title.
 - A percentage is rounded down, so 100% means every time.
 - The subject and age filters stay in the open page. They're never sent or stored, and an activity for any age passes every age filter.

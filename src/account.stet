@@ -1,14 +1,32 @@
 // Joining, signing in, and a user's own account.
 import calls { Edit }
+import error
 import server/backend { Password, Session, User }
 import ../share/joining { anyone_may_join }
 import ./account_mail
 import ./roles { Role }
+import ./spelling
 import ./state { database, State }
 
 pub type UserName = state.UserName
 
 pub fn name_of(db: State, user_id: Str) -> Text { db.names.get(user_id) else "" }
+
+// A colleague who has left keeps their name, since it's still on their reviews.
+pub fn is_name_free(db: State, name: Str, user_id: Str) -> Bool {
+  key = spelling.key(name)
+  is_own = db.names.get(user_id) is some(own) and spelling.key(own) == key
+  db.names.count_by(it => it.name, key) <= Int(is_own)
+}
+
+pub fn set_name(edit db: State, user_id: Str, name: UserName) {
+  spelling.check_is_readable(name, "name")
+  if not is_name_free(db, name, user_id) {
+    fail calls.invalid("A colleague has that name. Add a surname or an initial.", field: "name")
+  }
+
+  db.names.put(user_id, name)
+}
 
 export query my_name(user: User, db: State) -> UserName {
   db.names.get(user.id) else panic("every account is saved with a name")
@@ -16,7 +34,7 @@ export query my_name(user: User, db: State) -> UserName {
 
 export mutation rename(user: User, edit db: State, name: Edit<UserName>) -> UserName {
   new_name = name.over(my_name(user, db))
-  db.names.put(user.id, new_name)
+  set_name(edit db, user.id, new_name)
   new_name
 }
 
@@ -39,7 +57,9 @@ export mutation join(
   if not anyone_may_join { fail calls.forbidden("You need an invitation to join.") }
   account_mail.check_can_send()
   backend.sign_up_with_code(edit session, email, password, code, database, (draft, user) => {
-    draft.state.names.insert(user.id, name)
+    set_name(edit draft.state, user.id, name) catch _ {
+      fail error.bad_request("Choose another name.")
+    }
   })
 }
 

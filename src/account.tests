@@ -1,10 +1,13 @@
 // Scenes get their users from `joined`, `signed_in` and `join_by_form`, and from people.tests.
-import test_tabs { BrowserTab, open_tab }
+import tasks
+import test_tabs { BrowserTab, css, open_tab }
 import server/scenarios {
   Checkpoint, Reply, TestClient, anonymous, as_user, becomes_true, checkpoint, last_as_reply,
 }
+import ./activities { add_activity }
 import ./main { play }
 import ./people { invited }
+import ./reviews { bad, good, review }
 
 // `Server.FILE.NAME(…)` makes the call that the page would. A client's `send` sends it and returns
 // the result, or fails as it would on the page. `post_call` returns the whole reply.
@@ -88,5 +91,51 @@ test "the first admin replaces the name that they were given" with scenarios, te
     tab.type("The name on your reviews", "Maya Okafor")
     tab.click("Change name")
     expect admin.send(Server.account.my_name()) == "Maya Okafor"
+  })
+}
+
+const name_is_taken = "A colleague has that name. Add a surname or an initial."
+
+test "a teacher can't put a colleague's name on their reviews" with scenarios, test_tabs {
+  play(() => {
+    ((ann, _), (bo, _)) = (invited("ann"), invited("bo"))
+    id = add_activity(signed_in("admin"), "Origami")
+    review(ann, id, [good(5)])
+    tab = bo.open_tab("/account")
+    tab.type("The name on your reviews", "ann")
+    tab.click("Change name")
+    expect tab.is_visible(name_is_taken)
+    for name in ["Ann ", "a\u{200B}nn", "\u{430}nn", "\u{202E}nna", "\u{3164}"] {
+      expect bo.send(Server.account.rename(Edit.of("bo", name))) fails e and e.kind is :invalid
+    }
+
+    review(bo, id, [bad(6)])
+    _ = bo.send(Server.account.rename(Edit.of("bo", "Bo")))
+    expect ann.open_tab("/activities/{id}").texts(css("tbody td:first-child")) == ["ann", "Bo"]
+  })
+}
+
+test "someone who has left keeps their name" with scenarios {
+  play(() => {
+    ((_, ann_id), (bo, _)) = (invited("ann"), invited("bo"))
+    signed_in("admin").send(Server.people.set_disabled(ann_id, true))
+    expect bo.send(Server.account.rename(Edit.of("bo", "ann"))) fails e
+      and e.message == name_is_taken
+  })
+}
+
+test "of several people who ask for one name at once, one gets it" with scenarios {
+  play(() => {
+    clients = [invited("ann").0, invited("bo").0, signed_in("admin")]
+    simulate(only: [], () => {
+      replies = tasks.map_index(3, i => match i {
+        0 => clients[i].post_call(Server.account.rename(Edit.of("ann", "Sam")))
+        1 => clients[i].post_call(Server.account.rename(Edit.of("bo", "SAM")))
+        else => clients[i].post_call(Server.people.invite("sam", "sam@example.com", :teacher))
+      })
+
+      expect replies.count(reply => reply.contains(name_is_taken)) == 2
+      expect clients[2].send(Server.people.list()).count(it => it.name.lower_ascii() == "sam") == 1
+    })
   })
 }

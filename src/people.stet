@@ -23,8 +23,19 @@ pub fn add_first_admin() {
     "ADMIN_PASSWORD",
     database,
     Role.admin.rank(),
-    (draft, admin) => { draft.state.names.insert(admin.id, "Admin") },
+    (draft, admin) => { name_new_admin(edit draft.state, admin.id) },
   )
+}
+
+// This is the way back in when no admin can sign in, so a name that's taken mustn't stop it.
+fn name_new_admin(edit db: State, id: Str) {
+  var name: UserName = "Admin", number = 1
+  while not account.is_name_free(db, name, id) {
+    number += 1
+    name = "Admin {number}"
+  }
+
+  db.names.put(id, name)
 }
 
 pub data Person {
@@ -67,7 +78,7 @@ Invitation is backend.Change {
     if @role is not :teacher { roles.check_at_least(staff.role, :admin) }
     member = password_reset.invite(edit tx, @email, members.as_staff(staff), database)
     members.set_role(edit tx, member.id, @role.rank(), members.as_staff(staff), database)
-    db.names.put(member.id, @name)
+    account.set_name(edit db, member.id, @name)
   }
 }
 

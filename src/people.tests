@@ -1,5 +1,5 @@
 import test_tabs { open_tab }
-import server/scenarios { TestClient, anonymous, checkpoint }
+import server/scenarios { TestClient, anonymous, checkpoint, kill, start }
 import ./account { mailed_code, signed_in }
 import ./main { play }
 import ./people
@@ -57,5 +57,35 @@ test "an admin can disable another, even the first, but not themselves" with sce
     ann.send(Server.people.set_disabled(id_of(ann, "admin"), true))
     expect first.send(Server.people.list()) fails e and e.kind is :signed_out
     expect ann.send(Server.people.set_disabled(ann_id, true)) fails e and e.kind is :forbidden
+  })
+}
+
+test "an invitation holds its name until it's withdrawn" with scenarios, test_tabs {
+  play(() => {
+    admin = signed_in("admin")
+    for _ in 0..2 {
+      admin.send(Server.people.invite("Ann", "ann@example.com", :teacher))
+    }
+
+    office = admin.open_tab("/people")
+    office.type("Their name", "ann")
+    office.type("Their email", "other@example.com")
+    office.click("Invite")
+    expect office.is_visible("A colleague has that name. Add a surname or an initial.")
+    expect admin.send(Server.people.list()).size == 2
+
+    office.click("Change ann@example.com")
+    office.click("Withdraw invitation")
+    office.click("Invite")
+    expect admin.send(Server.people.list()).map(it => it.name).sorted() == ["Admin", "ann"]
+  })
+}
+
+test "a new ADMIN_EMAIL adds an admin, though their usual name is taken" with scenarios {
+  play(() => {
+    signed_in("admin").send(Server.people.invite("admin 2", "ann@example.com", :teacher))
+    kill()
+    start(["ADMIN_EMAIL=second@example.com"])
+    expect signed_in("second").send(Server.account.my_name()) == "Admin 3"
   })
 }

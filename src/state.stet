@@ -13,11 +13,17 @@ import ./spelling
 pub type UserName = Text
   where not it.is_blank() and it.char_count() <= 100, "Enter a name of up to 100 characters."
 
+// `rules` keeps names apart, and titles too. With a unique index, a server wouldn't start on
+// look-alikes that an earlier release had let in.
+pub data NameIndexes { name: store.Index<Text> }
+
+pub NameIndexes is store.Indexes<Text, UserName> {
+  fn add_keys(edit self, _id: Text, name: UserName) { @name.add(spelling.key(name)) }
+}
+
 // A retired activity is left out of the ranking, and keeps its reviews.
 pub data Activity { details: Details, is_retired: Bool = false }
 
-// `rules` keeps titles apart. With a unique index, a server wouldn't start on look-alikes that an
-// earlier release had let in.
 pub data ActivityIndexes { title: store.Index<Text> }
 
 pub ActivityIndexes is store.Indexes<Text, Activity> {
@@ -45,7 +51,7 @@ pub ReviewIndexes is store.Indexes<Text, Review> {
 
 pub type State {
   // By user id. Show these to others, and not email addresses.
-  pub names: store.Table<Text, UserName> = store.Table(),
+  pub names: store.Table<Text, UserName, store.InMemory, NameIndexes> = store.Table(),
 
   // By id.
   pub activities: store.Table<Text, Activity, store.InMemory, ActivityIndexes> = store.Table(),
@@ -83,6 +89,16 @@ pub State is saved_state.Stored {
       only_own_name or tx.role >= Role.lead.rank(),
     )
 
+    // Colleagues know who wrote a review only by its author's name.
+    are_names_apart = names.all_new_values(
+      before.names,
+      name => spelling.key(name),
+      key => names.count_by(it => it.name, key) == 1,
+    )
+
+    kept_names = tx.keeps_rule("nobody is given a colleague's name", are_names_apart)
+    proved require kept_names
+
     is_list_untouched = activities.all_changes(before.activities, (_, _, _) => false)
     kept_list = tx.keeps_rule(
       "only a lead teacher can change the list of activities",
@@ -104,7 +120,7 @@ pub State is saved_state.Stored {
     proved require kept_reviews
 
     is_author = reviews.all_new_values(before.reviews, it => it.author_id, id => id == tx.user_id)
-    kept_authors = tx.keeps_rule("nobody can write a review in a colleague's name", is_author)
+    kept_authors = tx.keeps_rule("nobody can write a review from a colleague's account", is_author)
     proved require kept_authors
 
     stays_with_activity = reviews.all_changes(before.reviews, (_, earlier, later) => {

@@ -21,6 +21,7 @@ fn a_review(
 // activities, in which Ann has reviewed origami today.
 fn is_allowed(user_id: Str, role: Int = 0, now: Moment = today, make_edit: fn(edit State)) -> Bool {
   var before = State {}
+  before.names.insert("ann", "Ann Lee")
   before.activities.insert("origami", an_activity("Origami"))
   before.activities.insert("haiku", an_activity("Haiku"))
   before.reviews.insert("1", a_review("ann"))
@@ -34,6 +35,16 @@ test "only a lead teacher can set someone else's name" {
   expect is_allowed("ann", current => current.names.put("ann", "Ann"))
   expect not is_allowed("bo", current => current.names.put("ann", "Ann"))
   expect is_allowed("bo", Role.lead.rank(), current => current.names.put("ann", "Ann"))
+}
+
+test "nobody is given a colleague's name" {
+  (name, admin) = (each("Ann Lee", "ann  lee", "A\u{200B}nn Lee"), Role.admin.rank())
+  expect not is_allowed("bo", admin, db => db.names.put("bo", name))
+  expect not is_allowed("bo", admin, db => {
+    for id in ["bo", "cy"] { db.names.put(id, "Cy") }
+  })
+
+  expect is_allowed("ann", db => db.names.put("ann", name))
 }
 
 test "only a lead teacher can change the list of activities" {
@@ -60,7 +71,7 @@ test "only its author can edit or delete a review" {
   expect is_allowed(user_id, rank, db => db.reviews.put("1", a_review(user_id))) == is_author
 }
 
-test "nobody can write a review in a colleague's name" {
+test "nobody can write a review from a colleague's account" {
   expect is_allowed("bo", db => db.reviews.put("2", a_review("bo")))
   expect not is_allowed("bo", Role.admin.rank(), db => db.reviews.put("2", a_review("ann")))
   expect not is_allowed("ann", db => db.reviews.put("1", a_review("bo")))
