@@ -14,6 +14,9 @@ pub fn Tally.of(sessions: [Session]) -> Tally {
 
 // It's rounded down, so 100 means every time, and 50 means at least half.
 pub fn Tally.percent(self) -> Int? {
+  claim (result is none) == (@total == 0)
+  claim if result is some(n) { n * @total <= 100 * @worthwhile < (n + 1) * @total }
+
   if @total == 0 { none } else { 100 * @worthwhile / @total }
 }
 
@@ -37,6 +40,8 @@ fn Tally.margin(self) -> Int { 2 * @worthwhile - @total }
 pub data Record { overall: Tally, interrupted: Tally, quickest_worthwhile: Minutes? }
 
 pub fn Record.of(sessions: [Session]) -> Record {
+  claim result == expected_record(sessions)
+
   Record {
     overall: Tally.of(sessions),
     interrupted: Tally.of(sessions.filter(it => it.ending is :interrupted)),
@@ -44,6 +49,19 @@ pub fn Record.of(sessions: [Session]) -> Record {
       .filter(it => it.verdict is :worthwhile)
       .map(it => it.minutes)
       .min(),
+  }
+}
+
+// This is written apart from the code, so that one slip can't change both.
+pub spec fn expected_record(sessions: [Session]) -> Record {
+  good = sessions.filter(it => it.verdict == :worthwhile)
+  Record {
+    overall: Tally { total: sessions.size, worthwhile: good.size },
+    interrupted: Tally {
+      total: sessions.count(it => it.ending == :interrupted),
+      worthwhile: sessions.count(it => it.ending == :interrupted and it.verdict == :worthwhile),
+    },
+    quickest_worthwhile: good.map(it => it.minutes).min(),
   }
 }
 

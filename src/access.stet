@@ -28,13 +28,22 @@ fn find_activity(db: State, id: Str) -> Activity {
 
 // Every teacher may read how each session went.
 pub fn sessions(db: State, _user: User, activity_id: Str) -> List<Session> {
-  db.reviews.all_with_key(it => it.activity, activity_id).map(row => row.value().session)
+  claim result == saved_sessions(db, activity_id)
+
+  reviews_of(db, activity_id).map(it => it.1.session)
 }
 
 // The same, each with its author's id.
 pub fn authored_sessions(db: State, _user: User, activity_id: Str) -> List<(Text, Session)> {
-  reviews = db.reviews.all_with_key(it => it.activity, activity_id).values()
-  reviews.map(review => (review.author_id, review.session))
+  reviews_of(db, activity_id).map(((_, review)) => (review.author_id, review.session))
+}
+
+fn reviews_of(db: State, activity_id: Str) -> List<(Text, Review)> {
+  claim result == saved_reviews(db, activity_id)
+
+  found = db.reviews.all_with_key(it => it.activity, activity_id).to_list()
+  proof same_members_sorted(found, saved_reviews(db, activity_id), (a, b) => a.0 < b.0)
+  found
 }
 
 // They come with their ids, oldest first. An id shows when it was made, so it goes to nobody else.
@@ -60,4 +69,15 @@ pub fn review_to_change(db: State, user: User, id: Str) -> Review {
   }
 
   saved
+}
+
+// ## What the claims mean
+// These look at every saved review, and use no index.
+
+pub spec fn saved_reviews(db: State, activity_id: Str) -> List<(Text, Review)> {
+  db.reviews.entries().filter(it => it.1.activity_id == activity_id)
+}
+
+pub spec fn saved_sessions(db: State, activity_id: Str) -> List<Session> {
+  saved_reviews(db, activity_id).map(it => it.1.session)
 }

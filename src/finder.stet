@@ -1,8 +1,8 @@
 // Suggests activities for the time that a teacher has.
 import server/backend { User }
-import ../share/activity { Ages, Subject }
-import ../share/session { Minutes, Session }
-import ../share/tally { Record, short_enough }
+import ../share/activity { Ages, Details, Subject }
+import ../share/session { Minutes }
+import ../share/tally { Record }
 import ./access
 import ./ranking { Entry, History }
 import ./state { State }
@@ -26,40 +26,34 @@ pub data Suggestions {
 }
 
 export query suggest(user: User, db: State, available: Minutes) -> Suggestions {
-  var histories = List<History>(), by_id = Map<Text, Suggestion>()
-  for (id, activity) in access.activities(db, user) {
-    if activity.is_retired { continue }
-    sessions = access.sessions(db, user, id)
-    by_id[id] = describe(id, activity, sessions, available)
-    histories.push(History { id, sessions })
-  }
-
+  offered = access.activities(db, user).filter(it => not it.1.is_retired)
+  histories = offered.map(it => History { id: it.0, sessions: access.sessions(db, user, it.0) })
+  shortest_by_id = Map.of(histories, it => (it.id, it.sessions.map(each => each.minutes).min()))
   ranked = ranking.rank(histories, available)
   Suggestions {
     available,
-    went_well: look_up(ranked.went_well, by_id),
-    went_badly: look_up(ranked.went_badly, by_id),
-    untried: look_up(ranked.untried, by_id),
+    went_well: ranked.went_well.map(it => describe(user, db, it, shortest_by_id)),
+    went_badly: ranked.went_badly.map(it => describe(user, db, it, shortest_by_id)),
+    untried: ranked.untried.map(it => describe(user, db, it, shortest_by_id)),
   }
 }
 
+// The figures are the ones that it was ranked by.
 fn describe(
-  id: Str,
-  activity: state.Activity,
-  sessions: [Session],
-  available: Minutes,
+  user: User,
+  db: State,
+  entry: Entry,
+  shortest_by_id: Map<Text, Minutes?>,
 ) -> Suggestion {
+  Details { title, subject, ages, materials, .. } = access.activity(db, user, entry.id).details
+  shortest_session = shortest_by_id.get(entry.id) else panic("only a history's id is ranked")
   Suggestion {
-    id,
-    title: activity.details.title,
-    subject: activity.details.subject,
-    ages: activity.details.ages,
-    materials: activity.details.materials,
-    record: Record.of(short_enough(sessions, available)),
-    shortest_session: sessions.map(it => it.minutes).min(),
+    id: entry.id,
+    title,
+    subject,
+    ages,
+    materials,
+    record: entry.record,
+    shortest_session,
   }
-}
-
-fn look_up(entries: [Entry], by_id: Map<Text, Suggestion>) -> List<Suggestion> {
-  entries.map(entry => by_id.get(entry.id) else panic("only described activities are ranked"))
 }

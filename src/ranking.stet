@@ -1,13 +1,13 @@
 // Ranks activities for the time that a teacher has. This knows nothing of the store, or of who is
 // asking.
 import ../share/session { Minutes, Session }
-import ../share/tally { Tally, short_enough }
+import ../share/tally { Record, expected_record, short_enough }
 
 // An activity's id, and all of its sessions.
 pub data History { id: Text, sessions: List<Session> }
 
 // An activity's id, and how its sessions that were short enough went.
-pub data Entry { id: Text, tally: Tally }
+pub data Entry { id: Text, record: Record }
 
 // The first two lists have the best first. Entries that tie keep the order that they came in.
 pub data Ranking { went_well: List<Entry>, went_badly: List<Entry>, untried: List<Entry> }
@@ -17,14 +17,14 @@ pub fn rank(histories: [History], available: Minutes) -> Ranking {
 
   // Every activity is in just one list, with a count of its sessions that were short enough. It's
   // untried if there are none, and went badly if fewer than half were worthwhile.
-  claim result.untried == expected.filter(it => it.tally.total == 0)
+  claim result.untried == expected.filter(it => it.record.overall.total == 0)
   claim is_permutation(
     result.went_well,
-    expected.filter(it => 0 < it.tally.total <= 2 * it.tally.worthwhile),
+    expected.filter(it => 0 < it.record.overall.total <= 2 * it.record.overall.worthwhile),
   )
   claim is_permutation(
     result.went_badly,
-    expected.filter(it => 2 * it.tally.worthwhile < it.tally.total),
+    expected.filter(it => 2 * it.record.overall.worthwhile < it.record.overall.total),
   )
 
   // No activity comes before one that was worthwhile more often.
@@ -33,23 +33,23 @@ pub fn rank(histories: [History], available: Minutes) -> Ranking {
   entries = histories.map(history => entry_for(history, available))
   prove entries == expected
   Ranking {
-    went_well: best_first(entries.filter(it => it.tally.standing() is :went_well)),
-    went_badly: best_first(entries.filter(it => it.tally.standing() is :went_badly)),
-    untried: entries.filter(it => it.tally.standing() is :untried),
+    went_well: best_first(entries.filter(it => it.record.overall.standing() is :went_well)),
+    went_badly: best_first(entries.filter(it => it.record.overall.standing() is :went_badly)),
+    untried: entries.filter(it => it.record.overall.standing() is :untried),
   }
 }
 
 fn entry_for(history: History, available: Minutes) -> Entry {
   claim result == expected_entry(history, available)
 
-  Entry { id: history.id, tally: Tally.of(short_enough(history.sessions, available)) }
+  Entry { id: history.id, record: Record.of(short_enough(history.sessions, available)) }
 }
 
 fn best_first(take entries: List<Entry>) -> List<Entry> {
-  require entries.all(it => it.tally.total > 0)
+  require entries.all(it => it.record.overall.total > 0)
   claim is_permutation(result, old entries) and is_best_first(result)
 
-  entries.sort_with((a, b) => a.tally.beats(b.tally))
+  entries.sort_with((a, b) => a.record.overall.beats(b.record.overall))
   entries
 }
 
@@ -57,14 +57,13 @@ fn best_first(take entries: List<Entry>) -> List<Entry> {
 // These are written apart from the code, so that one slip can't change both.
 
 spec fn expected_entry(history: History, available: Int) -> Entry {
-  total = history.sessions.count(it => it.minutes <= available)
-  worthwhile = history.sessions.count(it => it.minutes <= available and it.verdict == :worthwhile)
-  Entry { id: history.id, tally: Tally { total, worthwhile } }
+  counted = history.sessions.filter(it => it.minutes <= available)
+  Entry { id: history.id, record: expected_record(counted) }
 }
 
 spec fn is_best_first(entries: [Entry]) -> Bool {
   every i in 1..entries.size {
-    (above, below) = (entries[i - 1].tally, entries[i].tally)
+    (above, below) = (entries[i - 1].record.overall, entries[i].record.overall)
     above.worthwhile * below.total >= below.worthwhile * above.total
   }
 }
