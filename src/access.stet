@@ -12,6 +12,8 @@ import ./state { Activity, Review, State }
 
 // Every teacher may read every activity. They come with their ids, in order of title.
 pub fn activities(db: State, _user: User) -> List<(Text, Activity)> {
+  claim is_permutation(result, db.activities.entries())
+
   db.activities.all().to_list().sorted_by(((_, saved)) => unicode.name_key(saved.details.title))
 }
 

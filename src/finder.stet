@@ -1,8 +1,10 @@
 // Suggests activities for the time that a teacher has.
+part finder_claims
+
 import server/backend { User }
 import ../share/activity { Ages, Details, Subject }
 import ../share/session { Minutes }
-import ../share/tally { Record }
+import ../share/tally { Record, expected_record }
 import ./access
 import ./ranking { Entry, History }
 import ./state { State }
@@ -26,34 +28,89 @@ pub data Suggestions {
 }
 
 export query suggest(user: User, db: State, available: Minutes) -> Suggestions {
-  offered = access.activities(db, user).filter(it => not it.1.is_retired)
-  histories = offered.map(it => History { id: it.0, sessions: access.sessions(db, user, it.0) })
-  shortest_by_id = Map.of(histories, it => (it.id, it.sessions.map(each => each.minutes).min()))
+  claim succeeds and result.available == available
+
+  // Every activity that isn't retired is listed exactly once, and nothing else is.
+  claim succeeds and every id: Text {
+    everything(result).count(it => it.id == id) == Int(is_offered(db, id))
+  }
+
+  // Each comes with its own description, and the figures of its own saved reviews.
+  claim succeeds and everything(result).all(it => is_true_to_store(it, db, available))
+
+  // Those figures decide its group, and its place in the group.
+  claim succeeds and is_grouped(result)
+  claim succeeds and is_best_first(result.went_well) and is_best_first(result.went_badly)
+
+  (histories, listings) = fetch(user, db)
   ranked = ranking.rank(histories, available)
+
+  // Ranking only reorders the entries, so each still has the figures of its own activity.
+  spec entries = ranked.went_well + ranked.went_badly + ranked.untried
+  spec unranked = histories.map(it => ranking.expected_entry(it, available))
+  prove entries.all(it => is_listed(listings, db, it.id))
+  prove unranked.all(it => has_true_record(it, db, available))
+  proof permutation_all(entries, unranked, it => has_true_record(it, db, available))
+
   Suggestions {
     available,
-    went_well: ranked.went_well.map(it => describe(user, db, it, shortest_by_id)),
-    went_badly: ranked.went_badly.map(it => describe(user, db, it, shortest_by_id)),
-    untried: ranked.untried.map(it => describe(user, db, it, shortest_by_id)),
+    went_well: describe(ranked.went_well, listings),
+    went_badly: describe(ranked.went_badly, listings),
+    untried: describe(ranked.untried, listings),
   }
 }
 
-// The figures are the ones that it was ranked by.
-fn describe(
-  user: User,
-  db: State,
-  entry: Entry,
-  shortest_by_id: Map<Text, Minutes?>,
-) -> Suggestion {
-  Details { title, subject, ages, materials, .. } = access.activity(db, user, entry.id).details
-  shortest_session = shortest_by_id.get(entry.id) else panic("only a history's id is ranked")
-  Suggestion {
-    id: entry.id,
-    title,
-    subject,
-    ages,
-    materials,
-    record: entry.record,
-    shortest_session,
+// What's shown of an activity whatever the time available.
+data Listing { details: Details, shortest_session: Minutes? }
+
+// Returns the history of each activity that isn't retired, and their listings by id.
+fn fetch(user: User, db: State) -> (List<History>, Map<Text, Listing>) {
+  claim every id: Text { result.0.count(it => it.id == id) == Int(is_offered(db, id)) }
+  claim every it in result.0 {
+    it.sessions == access.saved_sessions(db, it.id) and is_listed(result.1, db, it.id)
   }
+
+  var histories = List<History>(), listings = Map<Text, Listing>()
+  all = access.activities(db, user)
+  for done, (id, activity) in all {
+    invariant every other: Text {
+      histories.count(it => it.id == other)
+        == all[..done].count(it => it.0 == other and not it.1.is_retired)
+    }
+
+    invariant every it in histories {
+      it.sessions == access.saved_sessions(db, it.id) and is_listed(listings, db, it.id)
+    }
+
+    if activity.is_retired { continue }
+    sessions = access.sessions(db, user, id)
+    shortest_session = sessions.map(it => it.minutes).min()
+    listings[id] = Listing { details: activity.details, shortest_session }
+    histories.push(History { id, sessions })
+  }
+
+  (histories, listings)
+}
+
+// The figures are the ones that they were ranked by.
+fn describe(entries: [Entry], listings: Map<Text, Listing>) -> List<Suggestion> {
+  claim result.size == entries.size
+  claim every i, it in result { is_description(it, entries[i], listings) }
+  claim every id: Text {
+    result.count(it => it.id == id) == entries.count(it => it.id == id)
+  }
+
+  entries.map(entry => {
+    listing = listings.get(entry.id) else panic("every history has a listing")
+    Details { title, subject, ages, materials, .. } = listing.details
+    Suggestion {
+      id: entry.id,
+      title,
+      subject,
+      ages,
+      materials,
+      record: entry.record,
+      shortest_session: listing.shortest_session,
+    }
+  })
 }

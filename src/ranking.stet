@@ -27,6 +27,13 @@ pub fn rank(histories: [History], available: Minutes) -> Ranking {
     expected.filter(it => 2 * it.record.overall.worthwhile < it.record.overall.total),
   )
 
+  // So none is lost, repeated or made up.
+  claim is_permutation(result.went_well + result.went_badly + result.untried, expected)
+  claim every id: Text {
+    (result.went_well + result.went_badly + result.untried).count(it => it.id == id)
+      == histories.count(it => it.id == id)
+  }
+
   // No activity comes before one that was worthwhile more often.
   claim is_best_first(result.went_well) and is_best_first(result.went_badly)
 
@@ -56,7 +63,7 @@ fn best_first(take entries: List<Entry>) -> List<Entry> {
 // ## What the claims mean
 // These are written apart from the code, so that one slip can't change both.
 
-spec fn expected_entry(history: History, available: Int) -> Entry {
+pub spec fn expected_entry(history: History, available: Int) -> Entry {
   counted = history.sessions.filter(it => it.minutes <= available)
   Entry { id: history.id, record: expected_record(counted) }
 }
