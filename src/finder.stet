@@ -3,7 +3,7 @@ part finder_claims
 
 import server/backend { User }
 import ../share/activity { Ages, Details, Subject }
-import ../share/session { Minutes }
+import ../share/session { Minutes, Session }
 import ../share/tally { Record, expected_record }
 import ./access
 import ./ranking { Entry, History }
@@ -66,6 +66,8 @@ data Listing { details: Details, shortest_session: Minutes? }
 // Returns the history of each activity that isn't retired, and their listings by id.
 fn fetch(user: User, db: State) -> (List<History>, Map<Text, Listing>) {
   claim every id: Text { result.0.count(it => it.id == id) == Int(is_offered(db, id)) }
+  claim result.0.map(it => it.id)
+    == access.activities(db, user).filter(it => not it.1.is_retired).map(it => it.0)
   claim every it in result.0 {
     it.sessions == access.saved_sessions(db, it.id) and is_listed(result.1, db, it.id)
   }
@@ -78,6 +80,8 @@ fn fetch(user: User, db: State) -> (List<History>, Map<Text, Listing>) {
         == all[..done].count(it => it.0 == other and not it.1.is_retired)
     }
 
+    invariant histories.map(it => it.id)
+      == all[..done].filter(it => not it.1.is_retired).map(it => it.0)
     invariant every it in histories {
       it.sessions == access.saved_sessions(db, it.id) and is_listed(listings, db, it.id)
     }
@@ -94,6 +98,7 @@ fn fetch(user: User, db: State) -> (List<History>, Map<Text, Listing>) {
 
 // The figures are the ones that they were ranked by.
 fn describe(entries: [Entry], listings: Map<Text, Listing>) -> List<Suggestion> {
+  proved require entries.all(it => listings.has(it.id))
   claim result.size == entries.size
   claim every i, it in result { is_description(it, entries[i], listings) }
   claim every id: Text {

@@ -1,5 +1,5 @@
-// What the claims in finder.stet mean. This is written apart from the code, so that one slip can't
-// change both.
+// What the claims in finder.stet mean, and what follows from them. This is written apart from the
+// code, so that one slip can't change both.
 part of finder
 
 spec fn everything(found: Suggestions) -> [Suggestion] {
@@ -33,6 +33,68 @@ spec fn is_best_first(group: [Suggestion]) -> Bool {
   }
 }
 
+// ## What must never happen to a teacher
+
+// They're never steered to an activity that nobody has found worthwhile in the time that they have.
+// Nor are they told that one is untried, when somebody has tried it in that time.
+pub proof fn no_group_misleads(user: User, db: State, available: Minutes) {
+  claim if suggest(user, db, available) returns found {
+    found.went_well.all(
+      shown => access.saved_sessions(db, shown.id)
+        .any(it => it.minutes <= available and it.verdict == :worthwhile)
+    )
+  }
+
+  claim if suggest(user, db, available) returns found {
+    found.untried.all(
+      shown => access.saved_sessions(db, shown.id).all(it => it.minutes > available)
+    )
+  }
+
+  if suggest(user, db, available) returns found {
+    prove every shown in found.went_well {
+      access.saved_sessions(db, shown.id)
+        .any(it => it.minutes <= available and it.verdict == :worthwhile)
+    } by {
+      has_good_session(access.saved_sessions(db, shown.id), available)
+    }
+  }
+}
+
+// If two stores differ only in sessions that took longer than a teacher has, they get the same
+// groups, in the same order, with the same figures. So such a session can't even break a tie.
+pub proof fn longer_sessions_change_nothing(
+  user: User,
+  this: State,
+  that: State,
+  available: Minutes,
+) {
+  require identical(this.activities, that.activities)
+  require every id: Text {
+    access.saved_sessions(this, id).filter(it => it.minutes <= available)
+      == access.saved_sessions(that, id).filter(it => it.minutes <= available)
+  }
+
+  claim if suggest(user, this, available) returns one
+      and suggest(user, that, available) returns other {
+    are_ranked_alike(one.went_well, other.went_well)
+      and are_ranked_alike(one.went_badly, other.went_badly)
+      and are_ranked_alike(one.untried, other.untried)
+  }
+
+  if fetch(user, this) returns (these, _) and fetch(user, that) returns (those, _) {
+    prove these.map(it => it.id) == those.map(it => it.id)
+    prove every i in 0..these.size { these[i].id == those[i].id }
+    ranking.longer_sessions_change_nothing(these, those, available)
+  }
+}
+
+spec fn are_ranked_alike(these: [Suggestion], those: [Suggestion]) -> Bool {
+  these.size == those.size and every i in 0..these.size {
+    these[i].id == those[i].id and these[i].record == those[i].record
+  }
+}
+
 // ## For the steps of the proof
 
 spec fn is_listed(listings: Map<Text, Listing>, db: State, id: Str) -> Bool {
@@ -56,4 +118,12 @@ spec fn has_true_record(entry: Entry, db: State, available: Int) -> Bool {
   sessions = access.saved_sessions(db, entry.id)
   sessions.size <= Size.max_items()
     and entry.record == expected_record(sessions.filter(it => it.minutes <= available))
+}
+
+proof fn has_good_session(sessions: [Session], available: Int) {
+  spec counted = sessions.filter(it => it.minutes <= available)
+
+  require counted.filter(it => it.verdict == :worthwhile).size > 0
+
+  claim sessions.any(it => it.minutes <= available and it.verdict == :worthwhile)
 }
