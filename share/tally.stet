@@ -23,6 +23,9 @@ pub fn Tally.percent(self) -> Int? {
 pub type Standing = went_well | went_badly | untried
 
 pub fn Tally.standing(self) -> Standing {
+  claim (result is :untried) == (@total == 0)
+  claim (result is :went_badly) == (2 * @worthwhile < @total)
+
   if @total == 0 { :untried } else if @margin() >= 0 { :went_well } else { :went_badly }
 }
 

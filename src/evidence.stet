@@ -20,6 +20,23 @@ const band_limits = [(1, 5), (6, 10), (11, 15), (16, 20), (21, 30), (31, max_min
 expect every minutes in 1..=max_minutes { band_limits.count(it => it.0 <= minutes <= it.1) == 1 }
 
 export query summary(user: User, db: State, activity_id: Text, available: Minutes?) -> Summary {
+  spec saved = access.saved_sessions(db, activity_id)
+
+  // This screen says how it went in the time available too, so it has to agree with the ranking.
+  claim succeeds and match (available, result.within) {
+    (some(minutes), some(tally)) => is_tally_of(tally, saved.filter(it => it.minutes <= minutes))
+    (none, none) => true
+    else => false
+  }
+
+  claim succeeds
+    and result.bands.all(
+      band => is_tally_of(
+        band.tally,
+        saved.filter(it => band.shortest <= it.minutes <= band.longest),
+      )
+    )
+
   sessions = access.sessions(db, user, activity_id)
   Summary {
     record: Record.of(sessions),
@@ -29,6 +46,11 @@ export query summary(user: User, db: State, activity_id: Text, available: Minute
     }),
     within: available.map(minutes => Tally.of(short_enough(sessions, minutes))),
   }
+}
+
+spec fn is_tally_of(tally: Tally, sessions: [Session]) -> Bool {
+  tally.total == sessions.size
+    and tally.worthwhile == sessions.count(it => it.verdict == :worthwhile)
 }
 
 // It has a position in place of the review's id, which would show when it was written.
@@ -43,11 +65,22 @@ export query reviews(
   activity_id: Text,
   query: Query,
 ) -> ServerPage<SharedReview> {
+  query.page_of(shared_reviews(user, db, activity_id))
+}
+
+fn shared_reviews(user: User, db: State, activity_id: Str) -> List<SharedReview> {
+  // Each review is there once, under its own author's name.
+  claim is_permutation(
+    result.map(it => (it.author, it.session)),
+    access.saved_reviews(db, activity_id)
+      .map(it => (db.names.row(it.1.author_id) else "", it.1.session)),
+  )
+
   named = access.authored_sessions(db, user, activity_id)
     .map(((author_id, session)) => (account.name_of(db, author_id), session))
     .sorted_by(((name, it)) => (it.minutes, Int(it.verdict), Int(it.ending), name[..]))
 
   var rows = List<SharedReview>()
   for position, (author, session) in named { rows.push(SharedReview { position, author, session }) }
-  query.page_of(rows)
+  rows
 }

@@ -34,6 +34,16 @@ export mutation add(
   activity_id: Text,
   session: Session,
 ) -> Text {
+  // Any teacher can review any activity on the list, and it's saved as they gave it.
+  claim succeeds == (old db.activities.row(activity_id) is not none)
+  claim if succeeds {
+    db.reviews.row(result) is some(saved)
+      and saved.author_id == user.id
+      and saved.activity_id == activity_id
+      and saved.session == session
+      and db.reviews.differs_only_at(old db.reviews, result)
+  }
+
   _ = access.activity(db, user, activity_id)
   id = tx.new_id()
   written_at = Private<Moment>(user.id, tx.now)
