@@ -1,7 +1,8 @@
 import tasks
-import test_tabs { BrowserTab, css, role }
+import test_tabs { BrowserTab, css, open_tab, role }
 import server/scenarios { TestClient, anonymous, kill, start, wait }
 import ../share/session { Ending, Minutes }
+import ./account { sign_in_by_form, signed_in }
 import ./activities { add_activity }
 import ./main { play }
 import ./people { invited }
@@ -272,5 +273,80 @@ test "a forgotten timer suggests no minutes, and can be discarded" with scenario
     later.click("Discard the timer")
     later.click("Discard")
     expect later.count(css(".timer")) == 0 and own_sessions(lead).is_empty()
+  })
+}
+
+// ## On a shared device
+
+// Ann signs in on the ward's tablet, and times Origami for three minutes.
+fn tablet_with_timer(is_stopped: Bool) -> BrowserTab {
+  tablet = open_tab("/")
+  sign_in_by_form(tablet, "ann", "a-password")
+  tablet.click("Start Origami")
+  wait(150s)
+  if is_stopped { tablet.click("Cut short") }
+  expect tablet.count(css(".timer")) == 1
+  tablet
+}
+
+fn expect_no_timer(tab: BrowserTab, name: Str, activity_id: Str) {
+  expect tab.count(css(".timer")) == 0
+  tab.visit("/")
+  expect tab.has_text(css(".account-link"), name)
+  expect tab.count(css(".timer")) == 0 and tab.is_enabled("Start Origami")
+  tab.visit("/reviews/new?activity={activity_id}")
+  expect tab.value("Minutes you got") == "" and not tab.is_checked(role(:radio, "Interrupted"))
+}
+
+test "a timer goes at a sign-out, whoever signs in next" with scenarios, test_tabs {
+  play(() => {
+    _ = (invited("ann"), invited("bo"))
+    id = add_activity(signed_in("admin"), "Origami")
+    tablet = tablet_with_timer(each(false, true))
+    other_tab = open_tab("/activities")
+    expect other_tab.count(css(".timer")) == 1
+    tablet.click("Your account")
+    tablet.click("Sign out")
+    expect tablet.count(css(".timer")) == 0 and other_tab.count(css(".timer")) == 0
+
+    next = each("ann", "bo")
+    sign_in_by_form(tablet, next, "a-password")
+    for tab in [tablet, other_tab] { expect_no_timer(tab, next, id) }
+  })
+}
+
+test "a timer goes at a sign-out that the server doesn't hear of" with scenarios, test_tabs {
+  play(() => {
+    _ = invited("ann")
+    id = add_activity(signed_in("admin"), "Origami")
+    tablet = tablet_with_timer(false)
+    tablet.click("Your account")
+    tablet.set_network(:offline)
+    tablet.click("Sign out")
+    wait(1m)
+    tablet.set_network(:ok)
+    tablet.visit("/")
+    sign_in_by_form(tablet, "ann", "a-password")
+    expect_no_timer(tablet, "ann", id)
+  })
+}
+
+test "if a session ends with no sign-out, only its own teacher gets the timer back"
+    with scenarios, test_tabs {
+  play(() => {
+    ((_, ann_id), _, admin) = (invited("ann"), invited("bo"), signed_in("admin"))
+    id = add_activity(admin, "Origami")
+    tablet = tablet_with_timer(true)
+    for is_disabled in [true, false] { admin.send(Server.people.set_disabled(ann_id, is_disabled)) }
+    wait(1m)
+    expect tablet.is_visible("Your session has ended.")
+
+    next = each("ann", "bo")
+    sign_in_by_form(tablet, next, "a-password")
+    if next == "ann" {
+      expect tablet.is_visible("Interrupted after 3 min") and tablet.value("Minutes you got") == "3"
+    } else {
+      expect_no_timer(tablet, next, id)
+    }
   })
 }
