@@ -1,3 +1,4 @@
+import calls { Seen }
 import test_tabs { BrowserTab, css }
 import server/scenarios { anonymous, wait }
 import server/two_worlds
@@ -77,7 +78,7 @@ test "an activity with no reviews says so, and one with many has pages" with sce
 
 // Ann writes two reviews an hour apart, in one order or the other. Bo, a lead teacher, then makes
 // every call, and the test fails if any reply differs.
-test "no query tells a colleague when a review was written" with scenarios {
+test "no query tells a colleague which of two reviews came first" with scenarios {
   set_time_limit(5m)
   two_worlds.run(play, worlds => {
     ((ann, _), (bo, _)) = (invited("ann"), invited("bo", :lead))
@@ -98,4 +99,37 @@ test "no query tells a colleague when a review was written" with scenarios {
       },
     )
   })
+}
+
+// These say whether a review's id exists. Only its author is sent that id, and it can't be guessed,
+// but the test would hand it to Bo.
+const by_review_id: [Str] = ["POST /_calls/reviews/update", "POST /_calls/reviews/delete"]
+
+// In the test above, both worlds have a review at each of the same two times, so a "last reviewed"
+// time would pass. Here Ann's only review comes at the start of an hour, or at its end.
+test "no query or refusal tells a colleague when a review was written" with scenarios {
+  set_time_limit(5m)
+  two_worlds.run(play, worlds => {
+    ((ann, _), (bo, _)) = (invited("ann"), invited("bo", :lead))
+    id = add_activity(bo, "Chess")
+    _ = worlds.secretly_either(
+      owner: ann,
+      outsiders: [copy bo, anonymous()],
+      () => {
+        reply = ann.post_call(Server.reviews.add(id, good(5)))
+        wait(1h)
+        reply
+      },
+      () => {
+        wait(1h)
+        ann.post_call(Server.reviews.add(id, good(5)))
+      },
+    )
+
+    // The calls that the test makes up wouldn't get as far as this refusal.
+    for activity_id in [add_activity(bo, "Haiku"), copy id] {
+      deleting = Server.activities.delete(Seen.of(bo.send(Server.activities.one(activity_id))))
+      expect bo.post_call(deleting).contains("reviews") == (activity_id == id)
+    }
+  }, except: by_review_id)
 }
