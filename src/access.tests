@@ -38,6 +38,9 @@ test "only a lead teacher can tell what a colleague's email address is" with sce
 }
 
 // List what a lower role may use after `except`, so that a route that's added later is refused too.
+const only_for_members =
+  "/_calls/* except /_calls/account/join /_calls/account/sign_in /_calls/reset/* /_calls/sign_out"
+
 const only_for_admins = """
   /_calls/people/* except /_calls/people/list /_calls/people/invite /_calls/people/withdraw
   /_calls/people/set_disabled
@@ -62,7 +65,7 @@ fn set_up_users(name: Str) -> Customer {
     people: [user],
     staff: [copy admin, copy lead],  // They may see every user's data.
     staff_only: ["/_calls/people/*", changes_to_the_list],
-    refused: [(signed_out, "/_calls/account/my_name"), (lead, only_for_admins)],
+    refused: [(signed_out, only_for_members), (lead, only_for_admins)],
     leavers: [(leaver, admin.new_call(Server.people.set_disabled(leaver_id, true)))],
   }
 }

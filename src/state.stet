@@ -84,10 +84,11 @@ pub State is saved_state.Stored {
     State { names, activities, reviews } = after
 
     only_own_name = names.all_changes(before.names, (member_id, _, _) => member_id == tx.user_id)
-    tx.guard_rule(
+    kept_own_name = tx.keeps_rule(
       "only a lead teacher can set someone else's name",
       only_own_name or tx.role >= Role.lead.rank(),
     )
+    proved require kept_own_name
 
     // Colleagues know who wrote a review only by its author's name.
     are_names_apart = names.all_new_values(

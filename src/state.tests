@@ -99,3 +99,27 @@ test "every review is of an activity on the list" {
 test "an activity that has reviews isn't deleted" {
   expect not is_allowed("ann", Role.admin.rank(), db => db.activities.remove("origami"))
 }
+
+test "look-alikes that an earlier release saved don't stop other changes" {
+  var before = State {}
+  for (id, text) in [("1", "Paper boats"), ("2", "Paper  boats")] {
+    before.activities.insert(id, an_activity(text))
+    before.names.insert(id, text)
+  }
+
+  var after = copy before, tx = saved_state.fake_tx("1", today, Role.lead.rank())
+  after.activities.put("2", Activity { ..an_activity("Paper  boats"), is_retired: true })
+  after.reviews.put("1", a_review("1", "1"))
+  if each(false, true) { after.names.put("1", "Ann") }
+  saved_state.run_rules(before, after, edit tx)
+  expect tx.broken_rule is none
+}
+
+// These patterns don't compile if a field is added. Before you list it here, make sure that it
+// can't say anything about a child.
+test "a review holds only what NOTES.md lists" {
+  Review { author_id, activity_id, session, written_at } = a_review("ann")
+  Session { minutes, ending, verdict } = session
+  expect (author_id, activity_id, written_at) == ("ann", "origami", Private("ann", today))
+  expect minutes == 5 and ending is :finished and verdict is :worthwhile
+}
