@@ -43,4 +43,4 @@ The brief is silent on these. Each says what the app does until the owner decide
 - A percentage is rounded down, so 100% means every time.
 - The subject and age filters stay in the open page. They're never sent or stored, and an activity for any age passes every age filter.
 - A lead teacher can retire an activity and bring it back. It's left out of the ranking meanwhile, and keeps its reviews and its title. It can still be reviewed from its own screen, since a session may have been under way.
-- A teacher has one timer on each device. It rounds up to a whole minute, and suggests no minutes if it ran for over 240. It stays until its review is saved, it's discarded, or they sign out.
+- A teacher has one timer on each device. It rounds up to a whole minute, and suggests no minutes if it ran for over 240. It stays until its review is saved, it's discarded, or they sign out. If their session ends by itself, it waits for them until a colleague signs in on that device, who never sees it.

@@ -8,21 +8,37 @@ Open http://127.0.0.1:8081 and sign in with those. Add some activities, and invi
 
 Nobody can join without an invitation, so a server that has never been given those two settings starts with nobody who can sign in. Admins give out roles, and can demote or disable each other.
 
-[NOTES.md](NOTES.md) has the rules and the open questions. Start reading at src/state.stet, which has the data and its rules, src/access.stet, which says who may see what, and src/ranking.stet. The page is in site/, and share/ has what both sides use.
+[NOTES.md](NOTES.md) has the rules and the open questions. Start reading at src/state.stet, which has the data and its rules, src/access.stet, which says who may see what, and src/finder.stet, which gives the ranking. The page is in site/, and share/ has what both sides use.
 
 ## What's proved
-- **Only its author can edit or delete a review,** whatever anyone's role, and nobody can write one in a colleague's name. That's proved for every mutation.
-- **Only a lead teacher or an admin can change the list.** Every review is of an activity on it, and an activity that has reviews is never deleted. Those are proved for every mutation too.
-- **Sessions longer than the time available make no difference to the ranking,** even to a tie.
-- **The ranking lists each activity that it's given once.** It's untried if it has no session short enough, went badly if fewer than half of those were worthwhile, and otherwise went well. Within a group, none comes before one that was worthwhile more often.
-- **The timer's elapsed time is rounded up** to a whole minute, so a suggested length is never too short. Measuring that time is only tested.
+The proofs take Stet's store on trust, and say nothing of a call that panics or never ends.
 
-The two on the ranking are about `ranking.rank`. Fetching the right sessions for it, the figures beside each activity, and all that the page shows are only tested.
+**Of every mutation,** including any that's added later. The server also checks these at each change. They're about changes, so two titles or names that an earlier release saved may still match.
+- **Only its author can edit or delete a review,** whatever anyone's role, and a new one is saved under the account that sent it.
+- **Nobody is given a name that a colleague has, and no activity is given another's title.** Deciding which spellings are the same is only tested, and near matches such as "lan" and "Ian" get through. Only a lead teacher or an admin can set someone else's name.
+- **A review stays with its activity, and has the time that it was first saved.**
+- **Only a lead teacher or an admin can change the list.** Every review is of an activity on it, and an activity that has reviews is never deleted.
+
+**Of `finder.suggest`,** the query that the page calls for the ranking, from the saved rows to its result.
+- **Every activity that isn't retired is listed exactly once,** and nothing else is.
+- **The figures beside it are those of all its saved reviews that were short enough,** and of no others. The exception is an activity's shortest session, which is of them all.
+- **It's untried if it has no session short enough,** went badly if fewer than half of those were worthwhile, and otherwise went well. Within a group, none comes before one that was worthwhile more often.
+- **Sessions longer than the time available make no difference** to the groups or their order, even in a tie.
+
+**Of single functions.**
+- A teacher's new review of any activity on the list is accepted, and saved as they gave it. That an edit is saved as given is only tested.
+- The counts for an activity's chart, and for how it went in the time available, are those of its saved reviews.
+- The rows for an activity's table have each of its reviews once, under its author's name. Splitting them into pages is only tested.
+- A percentage is rounded down.
+- The timer's elapsed time is rounded up to a whole minute, so a suggested length is never too short. Measuring that time is only tested.
 
 ## What's only tested
-- Colleagues aren't sent when a review was written. It's proved that only its author can open that field. That nothing else gives it away, such as an id or an order, is tested by comparing all of a colleague's replies in two runs.
+- All that the page does with the server's replies, such as filtering and drawing them, and the figures that aren't named above.
+- Colleagues aren't sent when a review was written. It's proved that only its author can open that field. That nothing else gives it away, such as an id, an order or a refusal, is tested by comparing a colleague's replies in two runs.
 - A review has nowhere to put anything about a child, by its type, and the server refuses extra fields.
-- How ties are broken, unique titles, retiring, invitations and roles.
+- A visitor is refused by every route but those for joining, signing in or out, and choosing a password.
+- A timer goes at a sign-out, even with no network, and never passes to the next person at the device.
+- Which of two tied activities comes first, the act of retiring one, invitations and roles.
 - Screens that are out of date, people acting at once, lost replies, and crashes.
 - test/busy_year.py sends 10,000 reviews to the built server, kills it, and compares the ranking with one that it works out itself.
 
