@@ -93,6 +93,12 @@ fn fetch(user: User, db: State) -> (List<History>, Map<Text, Listing>) {
     histories.push(History { id, sessions })
   }
 
+  prove every id: Text {
+    all.count(it => it.0 == id and not it.1.is_retired) == Int(is_offered(db, id))
+  } by {
+    is_counted_once(db, all, id)
+  }
+
   (histories, listings)
 }
 

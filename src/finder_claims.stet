@@ -127,3 +127,14 @@ proof fn has_good_session(sessions: [Session], available: Int) {
 
   claim sessions.any(it => it.minutes <= available and it.verdict == :worthwhile)
 }
+
+proof fn is_counted_once(db: State, rows: [(Text, state.Activity)], id: Text) {
+  require is_permutation(rows, db.activities.entries())
+  claim rows.count(it => it.0 == id and not it.1.is_retired) == Int(is_offered(db, id))
+
+  spec saved = db.activities.entries()
+  prove saved.all_distinct(it => it.0)
+  prove saved.count(it => it.0 == id and not it.1.is_retired) <= 1
+  prove saved.any(it => it.0 == id and not it.1.is_retired) == is_offered(db, id)
+  prove saved.count(it => it.0 == id and not it.1.is_retired) == Int(is_offered(db, id))
+}
