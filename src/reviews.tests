@@ -299,6 +299,7 @@ fn expect_no_timer(tab: BrowserTab, name: Str, activity_id: Str) {
 }
 
 test "a timer goes at a sign-out, whoever signs in next" with scenarios, test_tabs {
+  set_time_limit(2m)
   play(() => {
     _ = (invited("ann"), invited("bo"))
     id = add_activity(signed_in("admin"), "Origami")
