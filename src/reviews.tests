@@ -260,6 +260,43 @@ test "a session that's stopped with no network can be reviewed later" with scena
   })
 }
 
+fn pick(tab: BrowserTab, title: Str) {
+  tab.type("Activity", title)
+  tab.click(role(:option, title))
+}
+
+test "a timer outlasts a review of another activity from its own form" with scenarios, test_tabs {
+  play(() => {
+    (lead, _) = invited("lee", :lead)
+    _ = (add_activity(lead, "Haiku"), add_activity(lead, "Origami"))
+    tab = lead.open_tab("/")
+    tab.click("Start Origami")
+    wait(150s)
+    tab.click("Cut short")
+    pick(tab, "Haiku")
+    answer(tab, "9", "Finished", "Worthwhile")
+    tab.click("Save review")
+    expect own_sessions(lead) == [good(9)] and tab.is_visible("Interrupted after 3 min")
+  })
+}
+
+test "a timer goes when its activity is picked by hand and reviewed" with scenarios, test_tabs {
+  play(() => {
+    (lead, _) = invited("lee", :lead)
+    _ = add_activity(lead, "Origami")
+    tab = lead.open_tab("/")
+    tab.click("Start Origami")
+    wait(150s)
+    tab.click("Cut short")
+    tab.click("My reviews")
+    tab.click("Review a session")
+    pick(tab, "Origami")
+    answer(tab, "3", "Interrupted", "Worthwhile")
+    tab.click("Save review")
+    expect own_sessions(lead) == [good(3, :interrupted)] and tab.count(css(".timer")) == 0
+  })
+}
+
 test "a forgotten timer suggests no minutes, and can be discarded" with scenarios, test_tabs {
   play(() => {
     (lead, _) = invited("lee", :lead)
