@@ -297,6 +297,30 @@ test "a timer goes when its activity is picked by hand and reviewed" with scenar
   })
 }
 
+test "however the form is reached, only a timer's own review uses it, and ends it"
+    with scenarios, test_tabs {
+  set_time_limit(3m)
+  play(() => {
+    (lead, _) = invited("lee", :lead)
+    (haiku, origami) = (add_activity(lead, "Haiku"), add_activity(lead, "Origami"))
+    tab = lead.open_tab("/")
+    tab.click("Start Origami")
+    wait(150s)
+    is_stopped = each(true, false)
+    if is_stopped { tab.click("Cut short") }
+    tab.visit("/reviews/new?activity={each("", haiku, origami)}")
+
+    picked = each("Haiku", "Origami")
+    is_own_review = is_stopped and picked == "Origami"
+    pick(tab, picked)
+    expect tab.value("Minutes you got") == if is_own_review { "3" } else { "" }
+    answer(tab, "9", "Finished", "Worthwhile")
+    tab.click("Save review")
+    expect lead.send(Server.reviews.mine(Query {})).rows.map(it => it.title) == [picked]
+    expect tab.count(css(".timer")) == Int(not is_own_review)
+  })
+}
+
 test "a forgotten timer suggests no minutes, and can be discarded" with scenarios, test_tabs {
   play(() => {
     (lead, _) = invited("lee", :lead)
