@@ -297,8 +297,7 @@ test "a timer goes when its activity is picked by hand and reviewed" with scenar
   })
 }
 
-test "however the form is reached, only a timer's own review uses it, and ends it"
-    with scenarios, test_tabs {
+test "however the form is reached, only a timer's own review ends it" with scenarios, test_tabs {
   set_time_limit(3m)
   play(() => {
     (lead, _) = invited("lee", :lead)
@@ -308,12 +307,14 @@ test "however the form is reached, only a timer's own review uses it, and ends i
     wait(150s)
     is_stopped = each(true, false)
     if is_stopped { tab.click("Cut short") }
-    tab.visit("/reviews/new?activity={each("", haiku, origami)}")
+    opened_for = each("", haiku, origami)
+    tab.visit("/reviews/new?activity={opened_for}")
+    expect tab.value("Minutes you got")
+      == if is_stopped and opened_for == origami { "3" } else { "" }
 
     picked = each("Haiku", "Origami")
     is_own_review = is_stopped and picked == "Origami"
     pick(tab, picked)
-    expect tab.value("Minutes you got") == if is_own_review { "3" } else { "" }
     answer(tab, "9", "Finished", "Worthwhile")
     tab.click("Save review")
     expect lead.send(Server.reviews.mine(Query {})).rows.map(it => it.title) == [picked]

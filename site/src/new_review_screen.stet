@@ -14,25 +14,25 @@ import ../../src/reviews
 
 view NewReviewScreen(activity: Text = "") at "/reviews/new" in Shell {
   live listed = await Server.activities.list()
-  live timed = timer.stopped_for(activity)
   var draft = Draft<Session>.blank().preset((edit new) => {
-    stopped = @timed else return
+    stopped = timer.stopped_for(activity) else return
     new.ending.set(stopped.ending)
     if stopped.minutes is some(minutes) { new.minutes.set(minutes) }
   })
 
+  // The teacher may have picked another activity than the one in the address.
+  action save(activity_id: Text, session: Session) {
+    skip if running
+
+    is_timed = timer.stopped_for(activity_id) is not none
+    _ = await Server.reviews.add(activity_id, session)
+    if is_timed { timer.clear() }
+    toasts.show("Your review has been saved.", kind: :success)
+    router.replace("/reviews")
+  }
+
   <title>"Review a session"</title>
-  <form
-    class="single"
-    edits={edit @draft}
-    key={activity}
-    on.submit={
-      _ = await Server.reviews.add(form)
-      if @timed is not none { timer.clear() }
-      toasts.show("Your review has been saved.", kind: :success)
-      router.replace("/reviews")
-    }
-  >
+  <form class="single" edits={edit @draft} key={activity} on.submit={save(form)}>
     <h1>"How did it go?"</h1>
     <ActivityPicker name="activity_id" listed={@listed} initial_id={activity}/>
     <SessionFields session={edit @draft}/>
