@@ -322,6 +322,48 @@ test "however the form is reached, only a timer's own review ends it" with scena
   })
 }
 
+// Returns a tab on the form for three timed minutes of Origami, with only Save left to press.
+fn ready_to_save(teacher: TestClient) -> BrowserTab {
+  tab = teacher.open_tab("/")
+  tab.click("Start Origami")
+  wait(150s)
+  tab.click("Finish")
+  tab.click(role(:radio, "Worthwhile"))
+  tab
+}
+
+test "a timer doesn't ask again for a review whose reply was lost" with scenarios, test_tabs {
+  play(() => {
+    (lead, _) = invited("lee", :lead)
+    _ = add_activity(lead, "Origami")
+    tab = ready_to_save(lead)
+    tab.set_network(:lost_reply(100))
+    tab.click("Save review")
+    tab.close()
+
+    later = lead.open_tab("/")
+    later.set_network(:ok)
+    wait(5s)
+    expect own_sessions(lead) == [good(3)]
+    expect later.count(css(".timer")) == 0 and later.is_enabled("Start Origami")
+  })
+}
+
+test "a timed session that's open in two tabs counts once" with scenarios, test_tabs {
+  play(() => {
+    (lead, _) = invited("lee", :lead)
+    _ = add_activity(lead, "Origami")
+    (tab, other) = (ready_to_save(lead), lead.open_tab("/"))
+    other.click("Review it")
+    other.click(role(:radio, "Not worthwhile"))
+    tab.click("Save review")
+    wait(1s)
+    other.click("Save review")
+    expect own_sessions(lead) == [good(3)]
+    expect other.is_visible("You've already reviewed this session. It's under My reviews.")
+  })
+}
+
 test "a forgotten timer suggests no minutes, and can be discarded" with scenarios, test_tabs {
   play(() => {
     (lead, _) = invited("lee", :lead)
