@@ -364,6 +364,32 @@ test "a timed session that's open in two tabs counts once" with scenarios, test_
   })
 }
 
+test "a teacher who does what the timer asks ends up with one review of it"
+    with scenarios, test_tabs {
+  set_time_limit(3m)
+  play(() => {
+    (lead, _) = invited("lee", :lead)
+    _ = add_activity(lead, "Origami")
+    first = ready_to_save(lead)
+    first.set_network(each(:lost_request(100), :lost_reply(100), :late_request(20s), :offline))
+    first.click("Save review")
+    if each(true, false) { first.close() } else { first.reload() }
+
+    tab = lead.open_tab("/")
+    tab.set_network(:ok)
+    tab.visit("/")
+    wait(15s)
+    if tab.is_visible("Review it") {
+      tab.click("Review it")
+      tab.click(role(:radio, "Worthwhile"))
+      tab.click("Save review")
+    }
+
+    wait(1m)
+    expect own_sessions(lead) == [good(3)] and tab.count(css(".timer")) == 0
+  })
+}
+
 test "a forgotten timer suggests no minutes, and can be discarded" with scenarios, test_tabs {
   play(() => {
     (lead, _) = invited("lee", :lead)
