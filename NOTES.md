@@ -20,7 +20,7 @@ The brief is silent on these. Each says what the app does until the owner decide
 - Nobody can write a review in a colleague's name. It's saved under their own account, and nobody can be given a name that a colleague has, even one who has left or has only been invited.
 
 ### The child
-- Nothing about the child is recorded. A review holds the activity, the minutes, whether it was interrupted, whether it was worthwhile, who wrote it and when. It has no place to type anything else.
+- Nothing about the child is recorded. A review holds the activity, the minutes, whether it was interrupted, whether it was worthwhile, who wrote it and when, and a random number if it was timed. It has no place to type anything else.
 - Only its author is shown the time that a review was written, since a teacher and a time together could point to a child.
 
 ### The ranking
@@ -28,6 +28,7 @@ The brief is silent on these. Each says what the app does until the owner decide
 - A session longer than the time available never counts in an activity's favor. It doesn't count against it or settle a tie either.
 - An activity with no session short enough is listed as untried, apart from those that went badly.
 - Every activity that isn't retired is listed exactly once.
+- A timed session has only one review, even if a reply is lost or it's open in two tabs.
 
 ### The list
 - Every review is of an activity on the list, so an activity that has reviews can't be deleted.
@@ -43,4 +44,4 @@ The brief is silent on these. Each says what the app does until the owner decide
 - A percentage is rounded down, so 100% means every time.
 - The subject and age filters stay in the open page. They're never sent or stored, and an activity for any age passes every age filter.
 - A lead teacher can retire an activity and bring it back. It's left out of the ranking meanwhile, and keeps its reviews and its title. It can still be reviewed from its own screen, since a session may have been under way.
-- A teacher has one timer on each device. It rounds up to a whole minute, and suggests no minutes if it ran for over 240. It stays until its review is saved, it's discarded, or they sign out. If their session ends by itself, it waits for them until a colleague signs in on that device, who never sees it.
+- A teacher has one timer on each device. It rounds up to a whole minute, and suggests no minutes if it ran for over 240. It stays until its review is saved, it's discarded, or they sign out. Once it has been stopped, their next review of that activity on the device is taken as its review. If their session ends by itself, it waits for them until a colleague signs in on that device, who never sees it.

@@ -17,6 +17,7 @@ The proofs take Stet's store on trust, and say nothing of a call that panics or 
 - **Only its author can edit or delete a review,** whatever anyone's role, and a new one is saved under the account that sent it.
 - **Nobody is given a name that a colleague has, and no activity is given another's title.** Deciding which spellings are the same is only tested, and near matches such as "lan" and "Ian" get through. Only a lead teacher or an admin can set someone else's name.
 - **A review stays with its activity, and has the time that it was first saved.**
+- **No teacher has two reviews with the same timer's id.** That the page sends the right id is only tested, and an untimed session that's entered twice counts twice.
 - **Only a lead teacher or an admin can change the list.** Every review is of an activity on it, and an activity that has reviews is never deleted.
 
 **Of `finder.suggest`,** the query that the page calls for the ranking, from the saved rows to its result.
@@ -26,7 +27,7 @@ The proofs take Stet's store on trust, and say nothing of a call that panics or 
 - **Sessions longer than the time available make no difference** to the groups or their order, even in a tie.
 
 **Of single functions.**
-- A teacher's new review of any activity on the list is accepted, and saved as they gave it. That an edit is saved as given is only tested.
+- A teacher's new review of any activity on the list is accepted, and saved as they gave it, unless it's of a timed session that they've already reviewed. That an edit is saved as given is only tested.
 - The counts for an activity's chart, and for how it went in the time available, are those of its saved reviews.
 - The rows for an activity's table have each of its reviews once, under its author's name. Splitting them into pages is only tested.
 - A percentage is rounded down.

@@ -5,7 +5,7 @@ import calls
 import unicode
 import server/backend { Staff, User }
 import server/private_rows
-import ../share/session { Session }
+import ../share/session { Session, TimerId }
 import ./state { Activity, Review, State }
 
 // ## Activities
@@ -51,6 +51,11 @@ fn reviews_of(db: State, activity_id: Str) -> List<(Text, Review)> {
 // They come with their ids, oldest first. An id shows when it was made, so it goes to nobody else.
 pub fn own_reviews(db: State, user: User) -> List<(Text, Review)> {
   db.reviews.all_with_key(it => it.author, user.id).map(row => (row.key(), row.value()))
+}
+
+// A colleague's timers make no difference, even if one has the same id.
+pub fn has_reviewed(db: State, user: User, timer_id: TimerId) -> Bool {
+  db.reviews.count_by(it => it.timer, (user.id, timer_id)) > 0
 }
 
 // Returns none if the review is someone else's.

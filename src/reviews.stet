@@ -4,7 +4,7 @@ import fields
 import extra/data_table { Query, ServerPage }
 import server/backend { Tx, User }
 import server/private_rows { Private }
-import ../share/session { Session }
+import ../share/session { Session, TimerId }
 import ./access
 import ./state { State }
 
@@ -26,6 +26,11 @@ export query mine(user: User, db: State, query: Query) -> ServerPage<OwnReview> 
   }))
 }
 
+// A device may never hear that its review was saved, so its timer asks.
+export query is_reviewed(user: User, db: State, timer_id: TimerId) -> Bool {
+  access.has_reviewed(db, user, timer_id)
+}
+
 // A retired activity can be reviewed too, since the session may have begun before it was retired.
 export mutation add(
   user: User,
@@ -33,21 +38,39 @@ export mutation add(
   edit tx: Tx,
   activity_id: Text,
   session: Session,
+  timer_id: TimerId? = none,
 ) -> Text {
-  // Any teacher can review any activity on the list, and it's saved as they gave it.
-  claim succeeds == (old db.activities.row(activity_id) is not none)
+  spec is_repeat = timer_id is not none
+    and (old db).reviews.entries()
+      .any(it => it.1.author_id == user.id and it.1.timer_id == timer_id)
+
+  // Any teacher can review any activity on the list, and it's saved as they gave it. The exception
+  // is a timed session that they've already reviewed.
+  claim succeeds == (old db.activities.row(activity_id) is not none and not is_repeat)
   claim if succeeds {
     db.reviews.row(result) is some(saved)
       and saved.author_id == user.id
       and saved.activity_id == activity_id
       and saved.session == session
+      and saved.timer_id == timer_id
       and db.reviews.differs_only_at(old db.reviews, result)
   }
 
   _ = access.activity(db, user, activity_id)
+  if timer_id is some(timed) and access.has_reviewed(db, user, timed) {
+    fail calls.invalid("You've already reviewed this session. It's under My reviews.")
+  }
+
   id = tx.new_id()
   written_at = Private<Moment>(user.id, tx.now)
-  db.reviews.insert(id, state.Review { author_id: user.id, activity_id, session, written_at })
+  db.reviews.insert(id, state.Review {
+    author_id: user.id,
+    activity_id,
+    session,
+    written_at,
+    timer_id,
+  })
+
   id
 }
 

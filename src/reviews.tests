@@ -123,6 +123,19 @@ test "reviews that are sent at the same time all count, each for its own author"
   })
 }
 
+test "of several reviews of one timer at once, each teacher's first is saved" with scenarios {
+  play(() => {
+    ((ann, _), (lead, _)) = (invited("ann"), invited("lee", :lead))
+    (id, senders) = (add_activity(lead, "Origami"), [copy ann, copy ann, copy lead])
+    replies = tasks.map_index(3, i => senders[i].post_call(Server.reviews.add(id, good(5), 7)))
+    expect replies.count(reply => reply.contains("already reviewed")) == 1
+    expect own_sessions(ann) == [good(5)] and own_sessions(lead) == [good(5)]
+
+    _ = ann.send(Server.reviews.add(id, good(6), 8))
+    expect ann.send(Server.reviews.is_reviewed(8)) and not lead.send(Server.reviews.is_reviewed(8))
+  })
+}
+
 test "a review is saved once, even if the server crashes or its disk fails" with scenarios {
   play(() => {
     (lead, _) = invited("lee", :lead)
@@ -231,6 +244,16 @@ test "a timed session outlasts a reload, and fills in its review" with scenarios
     tab.click("Save review")
     expect tab.texts(css("tbody td"))[..4] == ["Origami", "6", "Interrupted", "Worthwhile"]
     expect tab.count(css(".timer")) == 0
+
+    // The next session of the same activity is a new one, with a form of its own.
+    tab.click("Find")
+    tab.click("Start Origami")
+    wait(150s)
+    tab.click("Finish")
+    expect not tab.is_checked(role(:radio, "Worthwhile"))
+    tab.click(role(:radio, "Not worthwhile"))
+    tab.click("Save review")
+    expect own_sessions(lead) == [bad(3), good(6, :interrupted)]
   })
 }
 

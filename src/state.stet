@@ -5,7 +5,7 @@ import server/private_rows { Private }
 import server/saved_state
 import server/store
 import ../share/activity { Details }
-import ../share/session { Session }
+import ../share/session { Session, TimerId }
 import ./roles { Role }
 import ./spelling
 
@@ -38,14 +38,20 @@ pub data Review {
   activity_id: Text,
   session: Session,
   written_at: Private<Moment>,
+  timer_id: TimerId? = none,
 } where written_at.owner == author_id
 
-pub data ReviewIndexes { author: store.Index<Text>, activity: store.Index<Text> }
+pub data ReviewIndexes {
+  author: store.Index<Text>,
+  activity: store.Index<Text>,
+  timer: store.Index<(Text, Int)>,
+}
 
 pub ReviewIndexes is store.Indexes<Text, Review> {
   fn add_keys(edit self, _id: Text, review: Review) {
     @author.add(review.author_id)
     @activity.add(review.activity_id)
+    if review.timer_id is some(id) { @timer.add((review.author_id, id)) }
   }
 }
 
@@ -138,6 +144,18 @@ pub State is saved_state.Stored {
 
     kept_time = tx.keeps_rule("a review has the time that it was first saved", keeps_time)
     proved require kept_time
+
+    is_reviewed_once = reviews.all_new_values(
+      before.reviews,
+      it => (it.author_id, it.timer_id),
+      ((author_id, timer_id)) => {
+        id = timer_id else return true
+        reviews.count_by(it => it.timer, (author_id, id)) == 1
+      },
+    )
+
+    kept_once = tx.keeps_rule("a timed session has only one review", is_reviewed_once)
+    proved require kept_once
   }
 
   // These run after every change too, and a new release tests them on the rows that it starts with.

@@ -92,6 +92,15 @@ test "a review has the time that it was first saved" {
   expect is_allowed("ann", now: now, db => db.reviews.put("2", saved)) == (at == now)
 }
 
+test "a timed session has only one review" {
+  (first, second) = (each(none, some(7)), each(none, some(7), some(8)))
+  is_repeat = first is not none and first == second
+  expect is_repeat != is_allowed("bo", db => {
+    db.reviews.put("2", Review { ..a_review("bo"), timer_id: first })
+    db.reviews.put("3", Review { ..a_review("bo", "haiku"), timer_id: second })
+  })
+}
+
 test "every review is of an activity on the list" {
   expect not is_allowed("ann", db => db.reviews.put(each("1", "2"), a_review("ann", "chess")))
 }
@@ -118,8 +127,8 @@ test "look-alikes that an earlier release saved don't stop other changes" {
 // These patterns don't compile if a field is added. Before you list it here, make sure that it
 // can't say anything about a child.
 test "a review holds only what NOTES.md lists" {
-  Review { author_id, activity_id, session, written_at } = a_review("ann")
+  Review { author_id, activity_id, session, written_at, timer_id } = a_review("ann")
   Session { minutes, ending, verdict } = session
   expect (author_id, activity_id, written_at) == ("ann", "origami", Private("ann", today))
-  expect minutes == 5 and ending is :finished and verdict is :worthwhile
+  expect minutes == 5 and ending is :finished and verdict is :worthwhile and timer_id is none
 }

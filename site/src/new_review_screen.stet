@@ -14,19 +14,29 @@ import ../../src/reviews
 
 view NewReviewScreen(activity: Text = "") at "/reviews/new" in Shell {
   live listed = await Server.activities.list()
+  live timed = timer.stopped_for(activity)
+  var last_timed: (Text, timer.Stopped)? = none
   var draft = Draft<Session>.blank().preset((edit new) => {
-    stopped = timer.stopped_for(activity) else return
+    stopped = @timed else return
     new.ending.set(stopped.ending)
     if stopped.minutes is some(minutes) { new.minutes.set(minutes) }
   })
+
+  // The form is still for that session if another tab reviews it, which clears the timer.
+  task remember_timer {
+    restart on @timed
+
+    if @timed is some(stopped) { @last_timed = (activity, stopped) }
+  }
 
   // The teacher may have picked another activity than the one in the address.
   action save(activity_id: Text, session: Session) {
     skip if running
 
-    is_timed = timer.stopped_for(activity_id) is not none
-    _ = await Server.reviews.add(activity_id, session)
-    if is_timed { timer.clear() }
+    var stopped = timer.stopped_for(activity_id)
+    if stopped is none and @last_timed is some((id, last)) and id == activity_id { stopped = last }
+    _ = await Server.reviews.add(activity_id, session, stopped?.id)
+    if stopped is some(reviewed) { timer.clear_reviewed(reviewed) }
     toasts.show("Your review has been saved.", kind: :success)
     router.replace("/reviews")
   }

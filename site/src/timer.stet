@@ -1,15 +1,17 @@
 // Times a session, so that a teacher who is hurried out of a room needn't guess the minutes. The
 // timer is kept on the device until its review is saved, so it needs no network and outlasts a
-// reload. The server never hears of it.
+// reload. The server only hears of its id.
 import icons { Icon }
 import json { Json }
 import router
 import storage
 import widgets/dialog
-import ../../share/session { Ending, Minutes, minutes_for }
+import ../../share/session { Ending, Minutes, TimerId, minutes_for, timer_id_count }
+import ../../src/reviews
 
-// `minutes` is none if the timer was left running for longer than a session can be.
-pub data Stopped { minutes: Minutes?, ending: Ending }
+// `minutes` is none if the timer was left running for longer than a session can be, and `id` is
+// none if an earlier release stopped it.
+pub data Stopped { minutes: Minutes?, ending: Ending, id: TimerId? = none }
 
 data Timer { activity_id: Text, title: Text, started_at: Moment, stopped: Stopped? = none }
 
@@ -23,7 +25,10 @@ pub fn stopped_for(activity_id: Str) -> Stopped? {
   if current.activity_id == activity_id { current.stopped } else { none }
 }
 
-pub fn clear() { @timer.set(none) }
+// By the time that a review has been saved, the next session's timer may be running.
+pub fn clear_reviewed(stopped: Stopped) {
+  if @timer.value?.stopped == stopped { @timer.set(none) }
+}
 
 // There's one timer, so this is disabled until the last session has been reviewed or discarded.
 pub view StartButton(activity_id: Str, title: Str, ...button) {
@@ -48,6 +53,9 @@ pub view TimerBar() {
     </button>
     if current.stopped is some(stopped) {
       <Waiting activity_id={current.activity_id} stopped={stopped}/>
+      if stopped.id is some(id) {
+        <ClearOnceReviewed key={id} id={id} stopped={stopped}/>
+      }
     } else {
       <Running started_at={current.started_at}/>
     }
@@ -84,9 +92,21 @@ view Waiting(activity_id: Str, stopped: Stopped) {
   }
 }
 
+// The tab that saved the review may have been closed before its reply came.
+view ClearOnceReviewed(id: TimerId, stopped: Stopped) {
+  live is_reviewed = Server.reviews.is_reviewed(id)
+
+  task clear {
+    run while @is_reviewed == true
+
+    clear_reviewed(stopped)
+  }
+}
+
 action stop(ending: Ending) {
   current = copy (@timer.value else return)
-  stopped = Stopped { minutes: minutes_for((Clock.now() - current.started_at).ms()), ending }
+  minutes = minutes_for((Clock.now() - current.started_at).ms())
+  stopped = Stopped { minutes, ending, id: Random.below(timer_id_count) }
   @timer.set(Timer { ..current, stopped })
   router.push("/reviews/new?activity={current.activity_id}")
 }
@@ -94,5 +114,7 @@ action stop(ending: Ending) {
 action discard() {
   skip if running
 
-  if await dialog.confirm("Discard this timer without a review?", accept: "Discard") { clear() }
+  if await dialog.confirm("Discard this timer without a review?", accept: "Discard") {
+    @timer.set(none)
+  }
 }
