@@ -115,6 +115,22 @@ test "a teacher can't put a colleague's name on their reviews" with scenarios, t
   })
 }
 
+test "a teacher can't take a name that's drawn just like a colleague's" with scenarios {
+  play(() => {
+    (admin, (bo, _)) = (signed_in("admin"), invited("bo"))
+    admin.send(Server.people.invite("Eva 12", "eva@example.com", :teacher))
+    look_alikes = [
+      "E\u{FFFC}va 12",            // what's left of a picture in pasted text
+      "E\u{3BD}a 12",              // a Greek nu
+      "Eva \u{200F}2 1",           // a right-to-left mark, after which the digits swap places
+      "\u{415}\u{475}\u{430} 12",  // all in Cyrillic
+    ]
+    for name in look_alikes {
+      expect bo.send(Server.account.rename(Edit.of("bo", name))) fails e and e.kind is :invalid
+    }
+  })
+}
+
 test "someone who has left keeps their name" with scenarios {
   play(() => {
     ((_, ann_id), (bo, _)) = (invited("ann"), invited("bo"))
