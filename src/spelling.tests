@@ -48,3 +48,56 @@ test "text that's invisible, or may be drawn backward, is refused" {
     expect check_is_readable(text, "name") succeeds
   }
 }
+
+// ## Against Unicode's own lists
+
+fn chars_with(property: Str) -> List<Char> {
+  var chars = List<Char>()
+  for range in (unicode.property_ranges(property) else panic("no such property")).chunks(2) {
+    for code in range[0]..=range[1] { chars.push(Char(u32(code))) }
+  }
+
+  chars
+}
+
+fn is_accepted(text: Str) -> Bool {
+  check_is_readable(text, "name") catch _ { return false }
+  true
+}
+
+fn gets_in_beside(text: Str, taken: Str) -> Bool { is_accepted(text) and key(text) != key(taken) }
+
+test "no character that may go undrawn makes a new name" {
+  properties = ["Cc", "Cf", "White_Space", "Default_Ignorable_Code_Point"]
+
+  // Chromium gives this no width either, though Unicode calls it a symbol.
+  undrawn = properties.flat_map(it => chars_with(it)) + ['\u{FFFC}']
+  expect undrawn.filter(c => gets_in_beside("E{c}va", "Eva")).map(c => u32(c)) == []
+}
+
+test "no character that sets the direction of text is accepted" {
+  expect chars_with("Bidi_Control").filter(c => is_accepted("Unit {c}2 1")).map(c => u32(c)) == []
+}
+
+test "only the symbols of a math lesson can bring Greek or Cyrillic into a Latin word" {
+  letters = (chars_with("Greek") + chars_with("Cyrillic")).filter(c => unicode.is_letter(c))
+  gap = each("", "\u{200A}")
+  let_in = letters.filter(c => is_accepted("E{gap}{c}{gap}a")).map(c => key("{c}"))
+  expect let_in.filter(
+    it => not ["π", "Δ", "θ", "λ", "μ", "Ω"].any(symbol => it.starts_with(key(symbol)))
+  ) == []
+}
+
+test "a Cyrillic word can't pass for a Latin one" {
+  (latin, cyrillic) = each(("Eva", "Еѵа"), ("Alice", "Аӏісе"), ("Yoss", "Үоѕѕ"))
+  expect not gets_in_beside(cyrillic, latin)
+}
+
+test "names and titles in any language are accepted" {
+  for text in [
+    "Анна Smith", "Άννα Παπαδοπούλου", "Nguyễn Thị", "O’Neil-Ołeś", "שרה 2", "DNAの実験",
+    "Area is πr²", "Δx and θ", "5 µm, 2 kΩ", "α-particles", "Russian (русский)",
+  ] {
+    expect is_accepted(text)
+  }
+}
