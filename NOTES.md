@@ -37,7 +37,7 @@ The brief is silent on these. Each says what the app does until the owner decide
 
 ## Other rules that a user would notice
 - Minutes are whole numbers from 1 to 240.
-- Two titles, or two people's names, are the same if they differ only in case, spaces, invisible characters, or common Greek and Cyrillic look-alikes of Latin letters. Accents and punctuation count. One is refused if it's invisible, or has a character that changes the direction of text.
+- Two titles, or two people's names, are the same if they differ only in case, spaces, invisible characters, or common Greek and Cyrillic look-alikes of Latin letters. Accents and punctuation count. One is refused if it's invisible, has a character that changes the direction of text or that only some browsers draw, or mixes Latin, Greek and Cyrillic letters within a word. The symbols π, Δ, θ, λ, μ and Ω can go in any word.
 - Two activities that an earlier release let share a title are both kept. An edit to either has to give it a new one. Two people who already share a name keep it, until one of them changes theirs.
 - An admin who is added by ADMIN_EMAIL is called "Admin", or if that's taken "Admin 2", and so on.
 - Of two activities with the same share, more sessions put a good one higher and a bad one lower. At exactly half, or with the same counts, they go by title.

@@ -82,10 +82,8 @@ test "no character that sets the direction of text is accepted" {
 test "only the symbols of a math lesson can bring Greek or Cyrillic into a Latin word" {
   letters = (chars_with("Greek") + chars_with("Cyrillic")).filter(c => unicode.is_letter(c))
   gap = each("", "\u{200A}")
-  let_in = letters.filter(c => is_accepted("E{gap}{c}{gap}a")).map(c => key("{c}"))
-  expect let_in.filter(
-    it => not ["π", "Δ", "θ", "λ", "μ", "Ω"].any(symbol => it.starts_with(key(symbol)))
-  ) == []
+  let_in = letters.filter(c => is_accepted("E{gap}{c}{gap}a")).map(c => unicode.nfc("{c}"))
+  expect let_in == ["Δ", "Ω", "θ", "λ", "μ", "π", "Ω"]  // The last is the sign for ohms.
 }
 
 test "a Cyrillic word can't pass for a Latin one" {
