@@ -27,8 +27,8 @@ The proofs take Stet's store on trust, and say nothing of a call that panics or 
 - **Sessions longer than the time available make no difference** to the groups or their order, even in a tie.
 
 **Of single functions.**
-- A teacher's new review of any activity on the list is accepted, and saved as they gave it, unless it's of a timed session that they've already reviewed. That an edit is saved as given is only tested.
-- The counts for an activity's chart, and for how it went in the time available, are those of its saved reviews.
+- A teacher's new review of any activity on the list is accepted, and saved as they gave it, unless it's of a timed session that they've already reviewed. An author's edit is saved as given too, unless they made it on an older version. An edit or a deletion touches no other review.
+- An activity's figures, the counts for its chart and how it went in the time available are those of its saved reviews. Every length of session is in just one column.
 - The rows for an activity's table have each of its reviews once, under its author's name. Splitting them into pages is only tested.
 - A percentage is rounded down.
 - The timer's elapsed time is rounded up to a whole minute, so a suggested length is never too short. Measuring that time is only tested.

@@ -3,7 +3,7 @@ import fields
 import extra/data_table { Query, ServerPage }
 import server/backend { User }
 import ../share/session { Minutes, Session, max_minutes }
-import ../share/tally { Record, Tally, short_enough }
+import ../share/tally { Record, Tally, expected_record, short_enough }
 import ./access
 import ./account
 import ./state { State }
@@ -36,6 +36,13 @@ export query summary(user: User, db: State, activity_id: Text, available: Minute
         saved.filter(it => band.shortest <= it.minutes <= band.longest),
       )
     )
+
+  // So the chart leaves no session out, and shows none twice.
+  claim succeeds and every minutes in 1..=240 {
+    result.bands.count(band => band.shortest <= minutes <= band.longest) == 1
+  }
+
+  claim succeeds and result.record == expected_record(saved)
 
   sessions = access.sessions(db, user, activity_id)
   Summary {

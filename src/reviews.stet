@@ -75,6 +75,18 @@ export mutation add(
 }
 
 export mutation update(user: User, edit db: State, id: Text, change: Edit<Session>) -> Session {
+  // Its author's edit is accepted unless they saw an older version, and it's all that changes.
+  claim succeeds
+    == ((old db).reviews.row(id) is some(earlier)
+      and earlier.author_id == user.id
+      and change.over(earlier.session) returns _)
+  claim if succeeds {
+    (old db).reviews.row(id) is some(earlier)
+      and change.over(earlier.session) returns given
+      and db.reviews.row(id) == state.Review { ..earlier, session: given }
+      and db.reviews.differs_only_at(old db.reviews, id)
+  }
+
   var saved = access.review_to_change(db, user, id)
   saved.session = change.over(saved.session)
   db.reviews.put(id, saved)
@@ -82,6 +94,12 @@ export mutation update(user: User, edit db: State, id: Text, change: Edit<Sessio
 }
 
 export mutation delete(user: User, edit db: State, seen: Seen<Review>) {
+  // That review goes, and no other.
+  claim if succeeds {
+    db.reviews.row(seen.value.id) is none
+      and db.reviews.differs_only_at(old db.reviews, seen.value.id)
+  }
+
   id = seen.value.id
   if not db.reviews.has(id) { return }
   saved = access.review_to_change(db, user, id)
