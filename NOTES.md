@@ -18,6 +18,7 @@ The brief is silent on these. Each says what the app does until the owner decide
 - An admin can do all that a lead teacher can, and gives out roles.
 - Only its author can edit or delete a review. That holds for lead teachers and admins too.
 - Nobody can write a review in a colleague's name. It's saved under their own account, and nobody can be given a name that a colleague has, even one who has left or has only been invited.
+- Once someone has a review, only they can change their name.
 
 ### The child
 - Nothing about the child is recorded. A review holds the activity, the minutes, whether it was interrupted, whether it was worthwhile, who wrote it and when, and a random number if it was timed. It has no place to type anything else.

@@ -15,7 +15,7 @@ The proofs take Stet's store on trust, and say nothing of a call that panics or 
 
 **Of every mutation,** including any that's added later. The server also checks these at each change. They're about changes, so two titles or names that an earlier release saved may still match.
 - **Only its author can edit or delete a review,** whatever anyone's role, and a new one is saved under the account that sent it.
-- **Nobody is given a name that a colleague has, and no activity is given another's title.** Deciding which spellings are the same is only tested, and near matches such as "lan" and "Ian" get through. Only a lead teacher or an admin can set someone else's name.
+- **Nobody is given a name that a colleague has, and no activity is given another's title.** Deciding which spellings are the same is only tested, and near matches such as "lan" and "Ian" get through. Only a lead teacher or an admin can set someone else's name. That they can't once that person has a review is checked at each change, and isn't proved.
 - **A review stays with its activity, and has the time that it was first saved.**
 - **No teacher has two reviews with the same timer's id.** That the page sends the right id is only tested, and an untimed session that's entered twice counts twice.
 - **Only a lead teacher or an admin can change the list.** Every review is of an activity on it, and an activity that has reviews is never deleted.

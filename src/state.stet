@@ -96,6 +96,15 @@ pub State is saved_state.Stored {
     )
     proved require kept_own_name
 
+    // The rule above would let a lead teacher swap two colleagues' names, and so their reviews. No
+    // proof knows that someone who is only invited has no reviews, so this is only checked.
+    keeps_authors_name = names.all_changes(before.names, (member_id, _, later) => {
+      reviews.count_by(it => it.author, member_id) == 0
+        or (member_id == tx.user_id and later is not none)
+    })
+
+    tx.guard_rule("only its author can change the name on a review", keeps_authors_name)
+
     // Colleagues know who wrote a review only by its author's name.
     are_names_apart = names.all_new_values(
       before.names,

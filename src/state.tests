@@ -33,8 +33,14 @@ fn is_allowed(user_id: Str, role: Int = 0, now: Moment = today, make_edit: fn(ed
 
 test "only a lead teacher can set someone else's name" {
   expect is_allowed("ann", current => current.names.put("ann", "Ann"))
-  expect not is_allowed("bo", current => current.names.put("ann", "Ann"))
-  expect is_allowed("bo", Role.lead.rank(), current => current.names.put("ann", "Ann"))
+  expect not is_allowed("bo", current => current.names.put(each("ann", "cy"), "Ann"))
+  expect is_allowed("bo", Role.lead.rank(), current => current.names.put("cy", "Ann"))
+}
+
+test "only its author can change the name on a review" {
+  (user_id, rank) = (each("ann", "bo"), each(Role.lead, Role.admin).rank())
+  expect is_allowed(user_id, rank, db => db.names.put("ann", "Cy")) == (user_id == "ann")
+  expect not is_allowed(user_id, rank, db => db.names.remove("ann"))
 }
 
 test "nobody is given a colleague's name" {
