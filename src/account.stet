@@ -10,7 +10,11 @@ import ./state { database, State }
 
 pub type UserName = state.UserName
 
-pub fn name_of(db: State, user_id: Str) -> Text { db.names.get(user_id) else "" }
+pub fn name_of(db: State, user_id: Str) -> UserName {
+  claim db.names.row(user_id) == result
+
+  db.names.get(user_id) else panic("every account is saved with a name")
+}
 
 // A colleague who has left keeps their name, since it's still on their reviews.
 pub fn is_name_free(db: State, name: Str, user_id: Str) -> Bool {
@@ -28,9 +32,7 @@ pub fn set_name(edit db: State, user_id: Str, name: UserName) {
   db.names.put(user_id, name)
 }
 
-export query my_name(user: User, db: State) -> UserName {
-  db.names.get(user.id) else panic("every account is saved with a name")
-}
+export query my_name(user: User, db: State) -> UserName { name_of(db, user.id) }
 
 export mutation rename(user: User, edit db: State, name: Edit<UserName>) -> UserName {
   new_name = name.over(my_name(user, db))

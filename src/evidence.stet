@@ -83,9 +83,15 @@ fn shared_reviews(user: User, db: State, activity_id: Str) -> List<SharedReview>
       .map(it => (db.names.row(it.1.author_id) else "", it.1.session)),
   )
 
-  named = access.authored_sessions(db, user, activity_id)
-    .map(((author_id, session)) => (account.name_of(db, author_id), session))
-    .sorted_by(((name, it)) => (it.minutes, Int(it.verdict), Int(it.ending), name[..]))
+  authored = access.authored_sessions(db, user, activity_id)
+  var named = List<(Text, Session)>()
+  for done, (author_id, session) in authored {
+    invariant named == authored[..done].map(it => (db.names.row(it.0) else "", it.1))
+
+    named.push((account.name_of(db, author_id), session))
+  }
+
+  named.sort_by(((name, it)) => (it.minutes, Int(it.verdict), Int(it.ending), name[..]))
 
   var rows = List<SharedReview>()
   for position, (author, session) in named { rows.push(SharedReview { position, author, session }) }

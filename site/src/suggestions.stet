@@ -73,7 +73,7 @@ view Facts(suggestion: Suggestion) {
 }
 
 view Score(tally: Tally) {
-  live percent = tally.percent() else 0
+  live percent = tally.percent() else panic("only an activity that has been tried is ranked")
 
   <div class="score" class.poor={tally.standing() is :went_badly}>
     <strong>"{@percent}%"</strong>
