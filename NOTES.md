@@ -6,8 +6,12 @@ The brief is silent on these. Each says what the app does until the owner decide
 - **Should one good session outrank nine out of ten?** The brief ranks by how often sessions went well, so it does. An activity with fewer than three sessions that count is marked "Little evidence".
 - **Where does "went badly" begin?** When fewer than half of the sessions that count were worthwhile.
 - **Should an interruption change the ranking?** It doesn't. A session that was cut short counts by its minutes and its verdict, like any other. How those sessions went is shown beside the ranking.
-- **Should a lead teacher be able to remove a mistaken review by someone who has left?** Nobody can, since teachers edit only their own. A leaver's reviews go on counting.
-- **Should a name stay reserved once its owner has changed it?** It doesn't. Their reviews move to their new name at once, and a colleague may then take the old one. Nor is a near match refused, such as "Ann B" beside "Ann B.", or "lan" beside "Ian".
+- **Should a lead teacher be able to remove a mistaken review by someone who has left?** Nobody can, since teachers edit only their own. A leaver's reviews go on counting, and so would any number that were sent from a stolen account.
+- **Should a name stay reserved once its owner has changed it?** It doesn't. Their reviews move to their new name at once, and a colleague may then take the old one. Nor is a near match refused, such as "Ann B" beside "Ann B.", or "lan" beside "Ian", or a name that's all in Greek, such as "Ινο" beside "Ivo". So a teacher who sets out to pass for a colleague can. The alternative is that only a lead teacher changes names.
+- **Is it acceptable that a colleague can watch a review arrive?** An open screen shows it at once with its author's name, so they learn roughly when that teacher was at a bedside, and the activity suggests an age. The alternatives are to hide authors' names, or to show new reviews once a day.
+- **May the server keep when each teacher reviewed?** Its data has each review's time. Its log has who saved one and when, even after the review is deleted. Whoever runs the server can read both.
+- **Should a shared device sign a teacher out by itself?** It does after 30 days, and until then whoever picks it up can edit that teacher's reviews. A short idle limit would also apply to teachers' own phones.
+- **Should disabling a lead teacher end the invitations that they sent?** It doesn't, so one to their own private address still works for a week, unless someone withdraws it under People. A lead teacher can also enable a teacher whom an admin has disabled.
 
 ## Rules that always hold
 

@@ -35,10 +35,10 @@ The proofs take Stet's store on trust, and say nothing of a call that panics or 
 
 ## What's only tested
 - All that the page does with the server's replies, such as filtering and drawing them, and the figures that aren't named above.
-- Colleagues aren't sent when a review was written. It's proved that only its author can open that field. That nothing else gives it away, such as an id, an order or a refusal, is tested by comparing a colleague's replies in two runs.
+- Colleagues aren't sent when a review was written. It's proved that only its author can open that field. That nothing else gives it away, such as an id, an order or a refusal, is tested by comparing a colleague's replies in two runs. That leaves out editing and deleting, which tell a colleague whether a review's id exists, if they already have that id.
 - A review has nowhere to put anything about a child, by its type, and the server refuses extra fields.
 - A visitor is refused by every route but those for joining, signing in or out, and choosing a password.
-- A timer goes at a sign-out, even with no network, and never passes to the next person at the device.
+- A timer goes once its own review is saved, even if the reply is lost, and no other review ends it. It also goes at a sign-out, even with no network, and never passes to the next person at the device.
 - Which of two tied activities comes first, the act of retiring one, invitations and roles.
 - Screens that are out of date, people acting at once, lost replies, and crashes.
 - test/busy_year.py sends 10,000 reviews to the built server, kills it, and compares the ranking with one that it works out itself.
