@@ -1,16 +1,8 @@
 # Notes
 
 ## Open questions
-The brief is silent on these. Each says what the app does until the owner decides otherwise.
+The brief is silent on this. It says what the app does until the owner decides otherwise.
 
-- **Should one good session outrank nine out of ten?** The brief ranks by how often sessions went well, so it does. An activity with fewer than three sessions that count is marked "Little evidence".
-- **Where does "went badly" begin?** When fewer than half of the sessions that count were worthwhile.
-- **Should an interruption change the ranking?** It doesn't. A session that was cut short counts by its minutes and its verdict, like any other. How those sessions went is shown beside the ranking.
-- **Should a lead teacher be able to remove a mistaken review by someone who has left?** Nobody can, since teachers edit only their own. A leaver's reviews go on counting, and so would any number that were sent from a stolen account.
-- **Should a name stay reserved once its owner has changed it?** It doesn't. Their reviews move to their new name at once, and a colleague may then take the old one. Nor is a near match refused, such as "Ann B" beside "Ann B.", or "lan" beside "Ian", or a name that's all in Greek, such as "Ινο" beside "Ivo". So a teacher who sets out to pass for a colleague can. The alternative is that only a lead teacher changes names.
-- **Is it acceptable that a colleague can watch a review arrive?** An open screen shows it at once with its author's name, so they learn roughly when that teacher was at a bedside, and the activity suggests an age. The alternatives are to hide authors' names, or to show new reviews once a day.
-- **May the server keep when each teacher reviewed?** Its data has each review's time. Its log has who saved one and when, even after the review is deleted. Whoever runs the server can read both.
-- **Should a shared device sign a teacher out by itself?** It does after 30 days, and until then whoever picks it up can edit that teacher's reviews. A short idle limit would also apply to teachers' own phones.
 - **Should disabling a lead teacher end the invitations that they sent?** It doesn't, so one to their own private address still works for a week, unless someone withdraws it under People. A lead teacher can also enable a teacher whom an admin has disabled.
 
 ## Rules that always hold
@@ -20,16 +12,18 @@ The brief is silent on these. Each says what the app does until the owner decide
 - A teacher sees every activity and every review, with its author's name, and reviews their own sessions.
 - A lead teacher also keeps the list of activities, and invites and disables teachers. Nobody below a lead teacher can change the list.
 - An admin can do all that a lead teacher can, and gives out roles.
-- Only its author can edit or delete a review. That holds for lead teachers and admins too.
+- Only its author can edit or delete a review. That holds for lead teachers and admins too, and even for a leaver's review or one from a stolen account. That account's owner resets their password and deletes those.
 - Nobody can write a review in a colleague's name. It's saved under their own account, and nobody can be given a name that a colleague has, even one who has left or has only been invited.
-- Once someone has a review, only they can change their name.
+- Teachers change their own names, and their reviews move to the new name at once. Once someone has a review, only they can change their name.
 
 ### The child
 - Nothing about the child is recorded. A review holds the activity, the minutes, whether it was interrupted, whether it was worthwhile, who wrote it and when, and a random number if it was timed. It has no place to type anything else.
-- Only its author is shown the time that a review was written, since a teacher and a time together could point to a child.
+- Only its author is shown the time that a review was written, since a teacher and a time together could point to a child. Colleagues who have the page open may still see a named review arrive. The server may keep when it was written, in its data and its log, even after it's deleted.
 
 ### The ranking
-- Activities are ranked by the share of their sessions, as long as the time available or shorter, that were worthwhile.
+- Activities are ranked by the share of their sessions, as long as the time available or shorter, that were worthwhile. So 1 of 1 is above 9 of 10, and an activity with fewer than three sessions that count is marked "Little evidence".
+- An activity went badly if fewer than half of the sessions that count were worthwhile.
+- An interruption doesn't change the ranking. A session that was cut short counts by its minutes and its verdict, and how those sessions went is shown beside the ranking.
 - A session longer than the time available never counts in an activity's favor. It doesn't count against it or settle a tie either.
 - An activity with no session short enough is listed as untried, apart from those that went badly.
 - Every activity that isn't retired is listed exactly once.
@@ -43,7 +37,9 @@ The brief is silent on these. Each says what the app does until the owner decide
 ## Other rules that a user would notice
 - Minutes are whole numbers from 1 to 240.
 - Two titles, or two people's names, are the same if they differ only in case, spaces, invisible characters, or common Greek and Cyrillic look-alikes of Latin letters. Accents and punctuation count. One is refused if it's invisible, has a character that changes the direction of text or that only some browsers draw, or mixes Latin, Greek and Cyrillic letters within a word. The symbols π, Δ, θ, λ, μ and Ω can go in any word.
+- A name that's given up is free for a colleague to take. Near matches are accepted, such as "Ann B" beside "Ann B.", "lan" beside "Ian", or an all-Greek "Ινο" beside "Ivo". The comparison is not to be sharpened further.
 - Two activities that an earlier release let share a title are both kept. An edit to either has to give it a new one. Two people who already share a name keep it, until one of them changes theirs.
+- A sign-in lasts 30 days, on a shared device too.
 - An admin who is added by ADMIN_EMAIL is called "Admin", or if that's taken "Admin 2", and so on.
 - Of two activities with the same share, more sessions put a good one higher and a bad one lower. At exactly half, or with the same counts, they go by title.
 - A percentage is rounded down, so 100% means every time.

@@ -8,7 +8,9 @@ Open http://127.0.0.1:8081 and sign in with those. Add some activities, and invi
 
 Nobody can join without an invitation, so a server that has never been given those two settings starts with nobody who can sign in. Admins give out roles, and can demote or disable each other.
 
-[NOTES.md](NOTES.md) has the rules and the open questions. Start reading at src/state.stet, which has the data and its rules, src/access.stet, which says who may see what, and src/finder.stet, which gives the ranking. The page is in site/, and share/ has what both sides use.
+**Teachers: sign out of a shared device when you've finished with it.** A sign-in lasts 30 days, and until then whoever picks the device up can write, edit and delete reviews as you.
+
+[NOTES.md](NOTES.md) has the rules. Start reading at src/state.stet, which has the data and its rules, src/access.stet, which says who may see what, and src/finder.stet, which gives the ranking. The page is in site/, and share/ has what both sides use.
 
 ## What's proved
 The proofs take Stet's store on trust, and say nothing of a call that panics or never ends.
