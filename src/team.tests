@@ -35,7 +35,7 @@ pub fn invite(sender: TestClient, name: Str, role: Role = :teacher) -> Text {
 // Returns whether the link was accepted, and its holder could then sign in.
 pub fn joins(name: Str, code: Str) -> Bool {
   anonymous().send(Server.reset.set_password(code, "a-password")) catch e {
-    expect e.kind is :forbidden
+    expect e.code == "bad-link"
     return false
   }
 
