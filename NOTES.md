@@ -3,7 +3,7 @@
 ## Open questions
 The brief is silent on this. It says what the app does until the owner decides otherwise.
 
-- **Should disabling a lead teacher end the invitations that they sent?** It doesn't, so one to their own private address still works for a week, unless someone withdraws it under People. A lead teacher can also enable a teacher whom an admin has disabled.
+- **May a lead teacher enable a teacher whom an admin has disabled?** They can.
 
 ## Rules that always hold
 
@@ -15,6 +15,11 @@ The brief is silent on this. It says what the app does until the owner decides o
 - Only its author can edit or delete a review. That holds for lead teachers and admins too, and even for a leaver's review or one from a stolen account. That account's owner resets their password and deletes those.
 - Nobody can write a review in a colleague's name. It's saved under their own account, and nobody can be given a name that a colleague has, even one who has left or has only been invited.
 - Teachers change their own names, and their reviews move to the new name at once. Once someone has a review, only they can change their name.
+
+### Shutting someone out
+- Nobody joins by an invitation whose sender has since been disabled or given a lower role. All of that sender's waiting invitations are withdrawn in the same step: their links are refused, asking for a new password mails none, the invitees leave People, and their names and addresses are free. Enabling or promoting the sender brings none back.
+- An invitation belongs to whoever sent it last. One that has been accepted stays. So does one from before senders were kept, until it's accepted or withdrawn by hand.
+- Disabling, enabling or demoting someone changes no review, and no name on one.
 
 ### The child
 - Nothing about the child is recorded. A review holds the activity, the minutes, whether it was interrupted, whether it was worthwhile, who wrote it and when, and a random number if it was timed. It has no place to type anything else.

@@ -21,6 +21,15 @@ pub NameIndexes is store.Indexes<Text, UserName> {
   fn add_keys(edit self, _id: Text, name: UserName) { @name.add(spelling.key(name)) }
 }
 
+// An invitation that's waiting to be accepted. It belongs to whoever sent it last.
+pub data Invitation { sender_id: Text }
+
+pub data InvitationIndexes { sender: store.Index<Text> }
+
+pub InvitationIndexes is store.Indexes<Text, Invitation> {
+  fn add_keys(edit self, _id: Text, invitation: Invitation) { @sender.add(invitation.sender_id) }
+}
+
 // A retired activity is left out of the ranking, and keeps its reviews.
 pub data Activity { details: Details, is_retired: Bool = false }
 
@@ -62,6 +71,9 @@ pub type State {
   // By id.
   pub activities: store.Table<Text, Activity, store.InMemory, ActivityIndexes> = store.Table(),
   pub reviews: store.Table<Text, Review, store.InMemory, ReviewIndexes> = store.Table(),
+
+  // By the invitee's user id. One from a release that didn't keep senders has no row.
+  pub invitations: store.Table<Text, Invitation, store.InMemory, InvitationIndexes> = store.Table(),
 }
 
 pub State is store.Tables
@@ -87,7 +99,7 @@ pub State is saved_state.Stored {
   // This runs after every change, whichever mutation, job or sign-up made it. If a rule is broken,
   // nothing is saved. state.tests breaks each one on purpose.
   fn rules(before: State, after: State, edit tx: saved_state.Tx) {
-    State { names, activities, reviews } = after
+    State { names, activities, reviews, invitations } = after
 
     only_own_name = names.all_changes(before.names, (member_id, _, _) => member_id == tx.user_id)
     kept_own_name = tx.keeps_rule(
@@ -114,6 +126,11 @@ pub State is saved_state.Stored {
 
     kept_names = tx.keeps_rule("nobody is given a colleague's name", are_names_apart)
     proved require kept_names
+
+    is_sender =
+      invitations.all_new_values(before.invitations, it => it.sender_id, id => id == tx.user_id)
+    kept_senders = tx.keeps_rule("nobody can send an invitation as a colleague", is_sender)
+    proved require kept_senders
 
     is_list_untouched = activities.all_changes(before.activities, (_, _, _) => false)
     kept_list = tx.keeps_rule(

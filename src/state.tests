@@ -53,6 +53,12 @@ test "nobody is given a colleague's name" {
   expect is_allowed("ann", db => db.names.put("ann", name))
 }
 
+test "nobody can send an invitation as a colleague" {
+  (sender_id, rank) = (each("ann", "bo", ""), each(Role.lead, Role.admin).rank())
+  expect is_allowed("bo", rank, db => db.invitations.put("cy", Invitation { sender_id }))
+    == (sender_id == "bo")
+}
+
 test "only a lead teacher can change the list of activities" {
   role = each(Role.teacher, Role.lead, Role.admin)
   (rank, is_lead) = (role.rank(), role != :teacher)

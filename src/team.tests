@@ -62,3 +62,8 @@ pub fn enable(staff: TestClient, name: Str) {
 pub fn give_role(staff: TestClient, name: Str, role: Role) {
   staff.send(Server.people.set_role(id_of(staff, name), role))
 }
+
+// Those who are listed as invited, in the order that they first were.
+pub fn invitees(staff: TestClient) -> List<Text> {
+  staff.send(Server.people.list()).filter(it => it.is_invited).map(it => it.name)
+}
