@@ -44,6 +44,7 @@ The brief is silent on this. It says what the app does until the owner decides o
 - Two titles, or two people's names, are the same if they differ only in case, spaces, invisible characters, or common Greek and Cyrillic look-alikes of Latin letters. Accents and punctuation count. One is refused if it's invisible, has a character that changes the direction of text or that only some browsers draw, or mixes Latin, Greek and Cyrillic letters within a word. The symbols π, Δ, θ, λ, μ and Ω can go in any word.
 - A name that's given up is free for a colleague to take. Near matches are accepted, such as "Ann B" beside "Ann B.", "lan" beside "Ian", or an all-Greek "Ινο" beside "Ivo". The comparison is not to be sharpened further.
 - Two activities that an earlier release let share a title are both kept. An edit to either has to give it a new one. Two people who already share a name keep it, until one of them changes theirs.
+- People shows who sent each waiting invitation. Before a change that would withdraw any, it names them and asks for confirmation, even on a screen that's out of date. If they change while the question is open, it asks once more. After that the change is made and withdraws them all, so nobody can put off being disabled by sending more.
 - A sign-in lasts 30 days, on a shared device too.
 - An admin who is added by ADMIN_EMAIL is called "Admin", or if that's taken "Admin 2", and so on.
 - Of two activities with the same share, more sessions put a good one higher and a bad one lower. At exactly half, or with the same counts, they go by title.

@@ -1,28 +1,99 @@
 import tasks
-import server/scenarios { anonymous, checkpoint, kill, move_clock, start }
+import test_tabs { role, wait }
+import server/scenarios { anonymous, checkpoint, consistently, kill, move_clock, start }
 import ./account { mailed_code, signed_in }
 import ./people { invited }
 import ./reset
 import ./main { play }
 import ./roles { Role }
-import ./team { Team, can_sign_in, disable, give_role, invite, invitees, joins, team }
+import ./team {
+  Team, can_sign_in, choose, disable, enable, give_role, invite, invitees, joins, labels, team,
+}
 
 test "someone who is disabled can't get back in by their own invitation" with scenarios {
   play(() => {
     Team { ada, bea, lee, .. } = team()
-    (name, sender, role) = each(("ada", copy ada, Role.admin), ("lee", copy lee, Role.teacher))
-    link = invite(sender, "max", role)
+    (name, sender, given) = each(("ada", copy ada, Role.admin), ("lee", copy lee, Role.teacher))
+    link = invite(sender, "max", given)
     disable(bea, name)
     expect not joins("max", link)
   })
 }
 
-test "a demotion withdraws just that sender's waiting invitations" with scenarios {
+test "a disabling that would withdraw an invitation asks first" with scenarios, test_tabs {
+  play(() => {
+    Team { ada, bea, .. } = team()
+    (link, tab) = (invite(ada, "max", :admin), bea.open_tab("/people"))
+    before = bea.send(Server.people.list())
+    choose(tab, "ada", "Disable")
+    expect tab.is_visible("Disable ada?")
+    expect tab.is_visible("Their invitation to max will be withdrawn.")
+    tab.click("Cancel")
+    expect bea.send(Server.people.list()) == before and can_sign_in("ada")
+
+    choose(tab, "ada", "Disable")
+    tab.click("Disable")
+    expect not tab.screen().contains("max") and not can_sign_in("ada") and not joins("max", link)
+    move_clock(11m)
+    since = checkpoint()
+    for name in ["max", "ann"] {
+      anonymous().send(Server.reset.send_link("{name}@example.com"))
+    }
+
+    _ = mailed_code("ann", since)
+    expect consistently(20s, () => since.outgoing_calls("MAIL max@example.com").is_empty())
+
+    choose(tab, "ada", "Enable")
+    expect can_sign_in("ada") and not joins("max", link)
+  })
+}
+
+test "an invitation belongs to whoever sent it last" with scenarios, test_tabs {
+  play(() => {
+    Team { ada, lee, kim, .. } = team()
+    _ = invite(lee, "sam")
+    (link, tab) = (invite(kim, "sam"), ada.open_tab("/people"))
+    choose(tab, "kim", "Make admin")
+    choose(tab, "lee", "Disable")
+    expect tab.count(role(:dialog)) == 0 and not can_sign_in("lee")
+    expect labels(tab, "sam") == ["Invited by kim"] and joins("sam", link)
+  })
+}
+
+test "a screen that's out of date still asks, but at most twice" with scenarios, test_tabs {
+  play(() => {
+    ((lee, _), admin) = (invited("lee", :lead), signed_in("admin"))
+    tab = admin.open_tab("/people")
+    tab.set_network(:offline)
+    _ = invite(lee, "sam")
+    expect not tab.screen().contains("sam")
+    choose(tab, "lee", "Disable")
+    tab.set_network(:ok)
+    wait(10s)
+    expect tab.is_visible("Their invitation to sam will be withdrawn.")
+
+    _ = invite(lee, "tom")
+    tab.click("Disable")
+    expect tab.is_visible("Their invitations to sam, tom will be withdrawn.")
+
+    _ = invite(lee, "uma")
+    tab.click("Disable")
+    expect not can_sign_in("lee") and invitees(admin).is_empty()
+  })
+}
+
+test "a demotion withdraws just that sender's waiting invitations" with scenarios, test_tabs {
   play(() => {
     Team { ada, lee, kim, .. } = team()
     (sams, toms, umas) = (invite(lee, "sam"), invite(lee, "tom"), invite(kim, "uma"))
     expect joins("tom", toms)
-    give_role(ada, "lee", :teacher)
+    tab = ada.open_tab("/people")
+    expect labels(tab, "tom").is_empty()
+    expect labels(tab, "sam") == ["Invited by lee"]
+    choose(tab, "lee", "Make teacher")
+    expect tab.is_visible("Change lee's role to teacher?")
+    expect tab.is_visible("Their invitation to sam will be withdrawn.")
+    tab.click("Change role")
     expect invitees(ada) == ["uma"]
     expect not joins("sam", sams) and can_sign_in("tom") and joins("uma", umas)
 

@@ -4,10 +4,12 @@
 //
 // Nothing here sets a password or an address, since whoever can do that can sign in as anyone, and
 // read what's private to them. People choose their own passwords, by a link that's mailed to them.
+import calls
 import fields
 import server/backend { After, Staff, Tx }
 import server/members
 import server/password_reset
+import ../share/joining { would_withdraw }
 import ./account
 import ./account { UserName }
 import ./account_mail
@@ -44,6 +46,7 @@ pub data Person {
   email: Text,
   role: Role,
   is_invited: Bool,
+  invited_by: Text?,  // The sender's name, if that's known and the invitation is waiting.
   is_disabled: Bool,
   may_change: Bool,
 }
@@ -51,12 +54,14 @@ pub data Person {
 pub Person is fields.Fields
 
 export query list(staff: Staff) -> List<Person> {
-  database.members().list().items.map(member => Person {
+  (everyone, db) = (database.members().list().items, database.state())
+  everyone.map(member => Person {
     id: member.id,
-    name: database.state().names.get(member.id) else "",  // They may just have been withdrawn.
+    name: db.names.get(member.id) else "",  // They may just have been withdrawn.
     email: member.name,
     role: roles.with_rank(member.role),
     is_invited: member.invited,
+    invited_by: db.invitations.get(member.id).map(it => account.name_of(db, it.sender_id)),
     is_disabled: member.disabled,
     may_change: member.role < staff.role
       or (member.role == staff.role and staff.role >= Role.admin.rank() and member.id != staff.id),
@@ -91,17 +96,30 @@ export mutation withdraw(staff: Staff, edit db: State, edit tx: Tx, id: Text) {
 }
 
 // Otherwise someone could keep the rights that they've lost, by inviting another address of theirs.
-fn withdraw_all_from(staff: Staff, edit db: State, edit tx: Tx, sender_id: Str) {
-  for id in db.invitations.all_with_key(it => it.sender, sender_id).keys() {
-    withdraw(staff, edit db, edit tx, id)
+// With `ask_first`, the change is refused if there are any, in words that name them.
+fn withdraw_all_from(staff: Staff, edit db: State, edit tx: Tx, sender_id: Str, ask_first: Bool) {
+  ids = db.invitations.all_with_key(it => it.sender, sender_id).keys()
+  if ask_first and not ids.is_empty() {
+    names = ids.map(id => account.name_of(db, id)).join(", ")
+    noun = if ids.size == 1 { "invitation" } else { "invitations" }
+    fail calls.invalid("Their {noun} to {names} will be withdrawn.").with_code(would_withdraw)
   }
+
+  for id in ids { withdraw(staff, edit db, edit tx, id) }
 }
 
-export mutation set_role(staff: Staff, edit db: State, edit tx: Tx, id: Text, role: Role) {
+export mutation set_role(
+  staff: Staff,
+  edit db: State,
+  edit tx: Tx,
+  id: Text,
+  role: Role,
+  ask_first: Bool = false,
+) {
   roles.check_at_least(staff.role, :admin)
   is_lower = tx.members.get(id) is some(member) and role.rank() < member.role
   members.set_role(edit tx, id, role.rank(), members.as_staff(staff), database)
-  if is_lower { withdraw_all_from(staff, edit db, edit tx, id) }
+  if is_lower { withdraw_all_from(staff, edit db, edit tx, id, ask_first) }
 }
 
 // For someone who has left. They're signed out and can't sign in, and their rows stay.
@@ -111,10 +129,11 @@ export mutation set_disabled(
   edit tx: Tx,
   id: Text,
   is_disabled: Bool,
+  ask_first: Bool = false,
 ) {
   if is_disabled {
     members.disable(edit tx, id, members.as_staff(staff), database)
-    withdraw_all_from(staff, edit db, edit tx, id)
+    withdraw_all_from(staff, edit db, edit tx, id, ask_first)
   } else {
     members.enable(edit tx, id, members.as_staff(staff), database)
   }

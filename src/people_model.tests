@@ -103,6 +103,7 @@ fn check_list(model: Model, viewer: Who) {
   for who, account in model.accounts {
     shown = everyone.first_where(it => it.name.lower_ascii() == who.name) else panic("not listed")
     expect shown.role == account.role and shown.is_invited == account.is_invited
+    expect shown.invited_by.map(it => it.lower_ascii()) == account.sender.map(it => Text(it.name))
     expect shown.is_disabled == account.is_disabled
     expect shown.may_change == model.may_change(viewer, who)
   }

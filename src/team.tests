@@ -1,4 +1,5 @@
 // The staff and the steps that the tests of invitations and of disabling share.
+import test_tabs { BrowserTab, css, in_row }
 import server/scenarios { TestClient, anonymous, checkpoint }
 import ./account { mailed_code, signed_in }
 import ./activities { add_activity }
@@ -66,4 +67,15 @@ pub fn give_role(staff: TestClient, name: Str, role: Role) {
 // Those who are listed as invited, in the order that they first were.
 pub fn invitees(staff: TestClient) -> List<Text> {
   staff.send(Server.people.list()).filter(it => it.is_invited).map(it => it.name)
+}
+
+// Picks an item from their menu on the People screen.
+pub fn choose(tab: BrowserTab, name: Str, item: Str) {
+  tab.click("Change {name}@example.com")
+  tab.click(item)
+}
+
+// What the People screen shows beside their name.
+pub fn labels(tab: BrowserTab, name: Str) -> List<Text> {
+  tab.texts(in_row("{name}@example.com", css(".badge")))
 }

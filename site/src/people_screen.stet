@@ -2,8 +2,10 @@
 // page.
 import icons { Icon }
 import extra/data_table
+import widgets/dialog
 import widgets/menus
 import widgets/toasts
+import ../../share/joining { would_withdraw }
 import ../../src/account
 import ../../src/people { Person }
 import ../../src/roles { Role }
@@ -52,10 +54,11 @@ view PeopleScreen() at "/people" in Shell {
 view PersonName(person: Person) {
   <span class="row">
     {person.name}
-    if person.is_disabled {
-      <span class="badge">"Disabled"</span>
-    } else if person.is_invited {
-      <span class="badge warning">"Invited"</span>
+    if person.is_disabled { <span class="badge">"Disabled"</span> }
+    if person.is_invited {
+      <span class="badge warning">
+        if person.invited_by is some(sender) { "Invited by {sender}" } else { "Invited" }
+      </span>
     }
   </span>
 }
@@ -64,19 +67,66 @@ view PersonMenu(person: Person, is_admin: Bool) {
   <menus.Menu class="ghost icon small" aria-label="Change {person.email}">
     view label() { <Icon name={icons.ellipsis}/> }
     for role in Role.all.filter(it => is_admin and it != person.role) key role {
-      <menus.MenuItem on.click={Server.people.set_role(person.id, role)}>
+      <menus.MenuItem on.click={make_change(person, :give_role(role))}>
         "Make {role_label(role).lower_ascii()}"
       </menus.MenuItem>
     }
-    <menus.MenuItem on.click={Server.people.set_disabled(person.id, not person.is_disabled)}>
-      if person.is_disabled { "Enable" } else { "Disable" }
-    </menus.MenuItem>
+    if person.is_disabled {
+      <menus.MenuItem on.click={Server.people.set_disabled(person.id, false)}>
+        "Enable"
+      </menus.MenuItem>
+    } else {
+      <menus.MenuItem on.click={make_change(person, :disable)}>"Disable"</menus.MenuItem>
+    }
     if person.is_invited {
       <menus.MenuItem on.click={Server.people.withdraw(person.id)}>
         "Withdraw invitation"
       </menus.MenuItem>
     }
   </menus.Menu>
+}
+
+// The changes that may withdraw a person's invitations.
+type Change = disable | give_role(Role)
+
+// The server says which would go, since this screen may be out of date. If that changes while the
+// question is open, it's asked again. That happens only once, or someone could put off being
+// disabled by sending one invitation after another.
+action make_change(person: Person, change: Change) {
+  overlap if running
+
+  (question, accept) = match change {
+    :disable => ("Disable {person.name}?", "Disable")
+    :give_role(role) =>
+      ("Change {person.name}'s role to {role_label(role).lower_ascii()}?", "Change role")
+  }
+
+  var confirmed = ""
+  for _ in 0..2 {
+    warning = await send_or_warn(person.id, change) else return
+    if warning == confirmed { break }
+    if not await dialog.confirm(question, warning, accept: accept, is_destructive: true) { return }
+    confirmed = warning
+  }
+
+  await send(person.id, change, ask_first: false)
+}
+
+// Makes the change and returns none, unless it would withdraw an invitation.
+fn send_or_warn(id: Str, change: Change) -> Text? {
+  await send(id, change, ask_first: true) catch e {
+    if e.code == would_withdraw { return e.message }
+    fail e
+  }
+
+  none
+}
+
+fn send(id: Str, change: Change, ask_first: Bool) {
+  match change {
+    :disable => await Server.people.set_disabled(id, true, ask_first)
+    :give_role(role) => await Server.people.set_role(id, role, ask_first)
+  }
 }
 
 view InviteForm(is_admin: Bool) {
