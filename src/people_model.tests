@@ -15,21 +15,26 @@ data Account {
   role: Role,
   is_invited: Bool = false,
   sender: Who? = none,
-  link: Text? = none,  // The one that should work.
-  is_disabled: Bool = false,
+  link: Text? = none,            // The one that should work.
+  disabled_as: List<Role> = [],  // The role of each who has disabled them since they were enabled.
 }
+
+fn Account.is_disabled(self) -> Bool { not @disabled_as.is_empty() }
 
 type Model { accounts: Map<Who, Account> }
 
 fn Model.staff(self) -> List<Who> {
   Who.all.filter(who => {
-    @accounts.get(who) is some(it) and it.role != :teacher and not (it.is_invited or it.is_disabled)
+    @accounts.get(who) is some(it)
+      and it.role != :teacher
+      and not (it.is_invited or it.is_disabled())
   })
 }
 
 fn Model.may_change(self, by: Who, whom: Who) -> Bool {
   target = @accounts.get(whom) else return false
-  by != whom and (@accounts[by].role is :admin or target.role is :teacher)
+  if @accounts[by].role is :admin { return by != whom }
+  target.role is :teacher and not target.disabled_as.has(:admin)
 }
 
 fn Model.allows(self, by: Who, whom: Who, change: Change) -> Bool {
@@ -38,7 +43,7 @@ fn Model.allows(self, by: Who, whom: Who, change: Change) -> Bool {
   match change {
     :invite(role) => {
       is_free = target is none
-        or (target?.is_invited == true and target?.is_disabled == false and @may_change(by, whom))
+        or (target?.is_invited == true and target?.is_disabled() == false and @may_change(by, whom))
       is_free and (is_admin or role is :teacher)
     }
     :give_role(_) => is_admin and @may_change(by, whom)
@@ -56,11 +61,12 @@ fn Model.apply(edit self, by: Who, whom: Who, change: Change, link: Text?) {
       if is_lower { @withdraw_all(whom) }
     }
     :disable => {
-      @accounts[whom].is_disabled = true
+      role = copy @accounts[by].role
+      @accounts[whom].disabled_as.push(role)
       @accounts[whom].link = none
       @withdraw_all(whom)
     }
-    :enable => @accounts[whom].is_disabled = false
+    :enable => @accounts[whom].disabled_as.clear()
     :withdraw => _ = @accounts.swap_remove(whom)
   }
 }
@@ -104,7 +110,7 @@ fn check_list(model: Model, viewer: Who) {
     shown = everyone.first_where(it => it.name.lower_ascii() == who.name) else panic("not listed")
     expect shown.role == account.role and shown.is_invited == account.is_invited
     expect shown.invited_by.map(it => it.lower_ascii()) == account.sender.map(it => Text(it.name))
-    expect shown.is_disabled == account.is_disabled
+    expect shown.is_disabled == account.is_disabled()
     expect shown.may_change == model.may_change(viewer, who)
   }
 }
