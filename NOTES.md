@@ -1,9 +1,7 @@
 # Notes
 
 ## Open questions
-The brief is silent on this. It says what the app does until the owner decides otherwise.
-
-- **May a lead teacher enable a teacher whom an admin has disabled?** They can.
+None.
 
 ## Rules that always hold
 
@@ -19,6 +17,9 @@ The brief is silent on this. It says what the app does until the owner decides o
 ### Shutting someone out
 - Nobody joins by an invitation whose sender has since been disabled or given a lower role. All of that sender's waiting invitations are withdrawn in the same step: their links are refused, asking for a new password mails none, the invitees leave People, and their names and addresses are free. Enabling or promoting the sender brings none back.
 - An invitation belongs to whoever sent it last. One that has been accepted stays. So does one from before senders were kept, until it's accepted or withdrawn by hand.
+- Only an admin can undo an admin's disabling. Any admin can, even if the one who did it has since been demoted or disabled. A lead teacher can make no change to that person, so can't disable them again, withdraw their invitation or invite their address, and is told that it takes an admin.
+- A teacher whom only a lead teacher disabled can be enabled by any lead teacher or admin. If an admin has disabled them too, the admin's stands. What counts is the role that each had at the time, and once the teacher is enabled it no longer matters.
+- Anyone who was disabled before the app kept who did it counts as disabled by an admin.
 - Disabling, enabling or demoting someone changes no review, and no name on one.
 
 ### The child
@@ -45,6 +46,8 @@ The brief is silent on this. It says what the app does until the owner decides o
 - A name that's given up is free for a colleague to take. Near matches are accepted, such as "Ann B" beside "Ann B.", "lan" beside "Ian", or an all-Greek "Ινο" beside "Ivo". The comparison is not to be sharpened further.
 - Two activities that an earlier release let share a title are both kept. An edit to either has to give it a new one. Two people who already share a name keep it, until one of them changes theirs.
 - People shows who sent each waiting invitation. Before a change that would withdraw any, it names them and asks for confirmation, even on a screen that's out of date. If they change while the question is open, it asks once more. After that the change is made and withdraws them all, so nobody can put off being disabled by sending more.
+- People marks someone "Disabled by an admin", and offers a lead teacher no change to them. For someone whom a lead teacher disabled it offers Enable, so an admin who wants that to stand enables them and then disables them.
+- An invitee whom an admin disabled is withdrawn with the rest of their sender's invitations, which frees their address. Only an admin can disable or demote a sender.
 - A sign-in lasts 30 days, on a shared device too.
 - An admin who is added by ADMIN_EMAIL is called "Admin", or if that's taken "Admin 2", and so on.
 - Of two activities with the same share, more sessions put a good one higher and a bad one lower. At exactly half, or with the same counts, they go by title.

@@ -4,8 +4,10 @@
 import calls
 import unicode
 import server/backend { Staff, User }
+import server/members { Member }
 import server/private_rows
 import ../share/session { Session, TimerId }
+import ./roles { Role }
 import ./state { Activity, Review, State }
 
 // ## Activities
@@ -76,6 +78,29 @@ pub fn review_to_change(db: State, user: User, id: Str) -> Review {
   }
 
   saved
+}
+
+// ## People
+// server/members compares the ranks itself, in each change to an account.
+
+pub fn is_admin(staff: Staff) -> Bool { staff.role >= Role.admin.rank() }
+
+pub fn is_disabled_by_admin(db: State, member: Member) -> Bool {
+  member.disabled and not db.disabled_by_lead.has(member.id)
+}
+
+// Whether to offer them any change to this account.
+pub fn may_change_account(db: State, staff: Staff, member: Member) -> Bool {
+  if is_admin(staff) { return member.id != staff.id }
+  member.role < staff.role and not is_disabled_by_admin(db, member)
+}
+
+// Every change to an account begins with this, since even a second disabling or a withdrawal would
+// get round the admin. `member` is none if there's no such account.
+pub fn check_not_overruling(db: State, staff: Staff, member: Member?) {
+  if member is some(found) and is_disabled_by_admin(db, found) and not is_admin(staff) {
+    fail calls.forbidden("An admin disabled this person, so it takes an admin to change that.")
+  }
 }
 
 // ## What the claims mean

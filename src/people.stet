@@ -1,6 +1,6 @@
 // What lead teachers and admins do to other people's accounts. Each can change those of a lower
 // rank, and admins can also demote or disable each other. Nobody can change their own, so an admin
-// is always left.
+// is always left. Only an admin can change someone whom an admin has disabled.
 //
 // Nothing here sets a password or an address, since whoever can do that can sign in as anyone, and
 // read what's private to them. People choose their own passwords, by a link that's mailed to them.
@@ -10,6 +10,7 @@ import server/backend { After, Staff, Tx }
 import server/members
 import server/password_reset
 import ../share/joining { would_withdraw }
+import ./access
 import ./account
 import ./account { UserName }
 import ./account_mail
@@ -48,6 +49,7 @@ pub data Person {
   is_invited: Bool,
   invited_by: Text?,  // The sender's name, if that's known and the invitation is waiting.
   is_disabled: Bool,
+  is_disabled_by_admin: Bool,
   may_change: Bool,
 }
 
@@ -63,8 +65,8 @@ export query list(staff: Staff) -> List<Person> {
     is_invited: member.invited,
     invited_by: db.invitations.get(member.id).map(it => account.name_of(db, it.sender_id)),
     is_disabled: member.disabled,
-    may_change: member.role < staff.role
-      or (member.role == staff.role and staff.role >= Role.admin.rank() and member.id != staff.id),
+    is_disabled_by_admin: access.is_disabled_by_admin(db, member),
+    may_change: access.may_change_account(db, staff, member),
   })
 }
 
@@ -80,6 +82,7 @@ data Invitation { name: UserName, email: Text, role: Role }
 
 Invitation is backend.Change {
   fn save(self, staff: Staff, edit db: State, edit tx: Tx) {
+    access.check_not_overruling(db, staff, tx.members.by_name(@email))
     if @role is not :teacher { roles.check_at_least(staff.role, :admin) }
     member = password_reset.invite(edit tx, @email, members.as_staff(staff), database)
     members.set_role(edit tx, member.id, @role.rank(), members.as_staff(staff), database)
@@ -90,9 +93,11 @@ Invitation is backend.Change {
 
 // Removes someone who hasn't accepted, which ends their link and frees their address.
 export mutation withdraw(staff: Staff, edit db: State, edit tx: Tx, id: Text) {
+  access.check_not_overruling(db, staff, tx.members.get(id))
   members.withdraw_invitation(edit tx, id, members.as_staff(staff), database)
   db.names.remove(id)
   db.invitations.remove(id)
+  db.disabled_by_lead.remove(id)
 }
 
 // Otherwise someone could keep the rights that they've lost, by inviting another address of theirs.
@@ -116,6 +121,7 @@ export mutation set_role(
   role: Role,
   ask_first: Bool = false,
 ) {
+  access.check_not_overruling(db, staff, tx.members.get(id))
   roles.check_at_least(staff.role, :admin)
   is_lower = tx.members.get(id) is some(member) and role.rank() < member.role
   members.set_role(edit tx, id, role.rank(), members.as_staff(staff), database)
@@ -131,6 +137,13 @@ export mutation set_disabled(
   is_disabled: Bool,
   ask_first: Bool = false,
 ) {
+  access.check_not_overruling(db, staff, tx.members.get(id))
+  if is_disabled and not access.is_admin(staff) {
+    db.disabled_by_lead.put(id, ())
+  } else {
+    db.disabled_by_lead.remove(id)
+  }
+
   if is_disabled {
     members.disable(edit tx, id, members.as_staff(staff), database)
     withdraw_all_from(staff, edit db, edit tx, id, ask_first)

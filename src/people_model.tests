@@ -111,6 +111,7 @@ fn check_list(model: Model, viewer: Who) {
     expect shown.role == account.role and shown.is_invited == account.is_invited
     expect shown.invited_by.map(it => it.lower_ascii()) == account.sender.map(it => Text(it.name))
     expect shown.is_disabled == account.is_disabled()
+    expect shown.is_disabled_by_admin == account.disabled_as.has(:admin)
     expect shown.may_change == model.may_change(viewer, who)
   }
 }

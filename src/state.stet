@@ -74,6 +74,10 @@ pub type State {
 
   // By the invitee's user id. One from a release that didn't keep senders has no row.
   pub invitations: store.Table<Text, Invitation, store.InMemory, InvitationIndexes> = store.Table(),
+
+  // The user ids of those whom only a lead teacher has disabled. Anyone else who is disabled counts
+  // as disabled by an admin, which covers those from a release that didn't keep this.
+  pub disabled_by_lead: store.Table<Text, ()> = store.Table(),
 }
 
 pub State is store.Tables
@@ -99,7 +103,7 @@ pub State is saved_state.Stored {
   // This runs after every change, whichever mutation, job or sign-up made it. If a rule is broken,
   // nothing is saved. state.tests breaks each one on purpose.
   fn rules(before: State, after: State, edit tx: saved_state.Tx) {
-    State { names, activities, reviews, invitations } = after
+    State { names, activities, reviews, invitations, disabled_by_lead: _ } = after
 
     only_own_name = names.all_changes(before.names, (member_id, _, _) => member_id == tx.user_id)
     kept_own_name = tx.keeps_rule(

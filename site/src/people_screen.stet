@@ -54,7 +54,11 @@ view PeopleScreen() at "/people" in Shell {
 view PersonName(person: Person) {
   <span class="row">
     {person.name}
-    if person.is_disabled { <span class="badge">"Disabled"</span> }
+    if person.is_disabled {
+      <span class="badge">
+        if person.is_disabled_by_admin { "Disabled by an admin" } else { "Disabled" }
+      </span>
+    }
     if person.is_invited {
       <span class="badge warning">
         if person.invited_by is some(sender) { "Invited by {sender}" } else { "Invited" }
