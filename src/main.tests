@@ -1,9 +1,15 @@
 // Scenes run the real main on a simulated network, disk and clock.
-import server/scenarios
+import test_tabs
+import server/rules
+import server/scenarios { kill, start }
+import ./team { Team, can_sign_in, choose, disable, enable, invite, joins, labels, team }
 import ./people { invited }  // so that stet eval has it
 
-// Starts the server and runs a scene. Put any settings that the server needs here, as in "LIMIT=5".
-pub fn play(scene: fn()) {
+// Starts the server and runs a scene.
+pub fn play(scene: fn()) { play_with(main, scene) }
+
+// Put any settings that the server needs here, as in "LIMIT=5".
+fn play_with(program: concurrent fn() -> u8, scene: fn()) {
   settings: [Str] = [
     "ADMIN_EMAIL=admin@example.com",
     "ADMIN_PASSWORD=a-password",
@@ -12,5 +18,42 @@ pub fn play(scene: fn()) {
     "SITE_URL=https://app.example",
   ]
 
-  scenarios.run(main, settings: settings, scene)
+  scenarios.run(program, settings: settings, scene)
+}
+
+fn main_that_can_age_data() -> u8 {
+  if Env.get("DATA_AGE") == "old" {
+    age_data() catch e { panic("{e}") }
+  }
+
+  main()
+}
+
+// Empties the tables that earlier releases didn't have, which leaves what they would have saved.
+fn age_data() {
+  with saved_state.Store = database.open(state.store_options) {
+    database.change(rules.no_caller(), (edit db, edit _tx) => {
+      db.invitations.clear()
+      db.disabled_by_lead.clear()
+    })
+  }
+}
+
+test "old data has no senders, and its disablings are an admin's" with scenarios, test_tabs {
+  play_with(main_that_can_age_data, () => {
+    Team { ada, lee, kim, .. } = team()
+    link = invite(lee, "sam")
+    disable(lee, "ann")
+    kill()
+    start(["DATA_AGE=old"])
+
+    tab = kim.open_tab("/people")
+    expect labels(tab, "ann") == ["Disabled by an admin"] and labels(tab, "sam") == ["Invited"]
+    expect enable(kim, "ann") fails e and e.kind is :forbidden
+    enable(ada, "ann")
+    expect can_sign_in("ann")
+
+    choose(ada.open_tab("/people"), "lee", "Disable")
+    expect not can_sign_in("lee") and joins("sam", link)
+  })
 }
