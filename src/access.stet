@@ -98,18 +98,25 @@ pub fn may_change_account(db: State, staff: Staff, member: Member) -> Bool {
 // Every change to an account begins with this, since even a second disabling or a withdrawal would
 // get round the admin. `member` is none if there's no such account.
 pub fn check_not_overruling(db: State, staff: Staff, member: Member?) {
+  claim fails == overrules_admin(staff, db, member)
+
   if member is some(found) and is_disabled_by_admin(db, found) and not is_admin(staff) {
     fail calls.forbidden("An admin disabled this person, so it takes an admin to change that.")
   }
 }
 
 // ## What the claims mean
-// These look at every saved review, and use no index.
 
+// This looks at every saved review, and uses no index.
 pub spec fn saved_reviews(db: State, activity_id: Str) -> List<(Text, Review)> {
   db.reviews.entries().filter(it => it.1.activity_id == activity_id)
 }
 
 pub spec fn saved_sessions(db: State, activity_id: Str) -> List<Session> {
   saved_reviews(db, activity_id).map(it => it.1.session)
+}
+
+pub spec fn overrules_admin(staff: Staff, db: State, member: Member?) -> Bool {
+  target = member else return false
+  staff.role < Role.admin.rank() and target.disabled and db.disabled_by_lead.row(target.id) is none
 }

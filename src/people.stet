@@ -93,6 +93,10 @@ Invitation is backend.Change {
 
 // Removes someone who hasn't accepted, which ends their link and frees their address.
 export mutation withdraw(staff: Staff, edit db: State, edit tx: Tx, id: Text) {
+  claim if succeeds {
+    not access.overrules_admin(staff, old db, (old tx).members.get(id))
+  }
+
   access.check_not_overruling(db, staff, tx.members.get(id))
   members.withdraw_invitation(edit tx, id, members.as_staff(staff), database)
   db.names.remove(id)
@@ -103,6 +107,17 @@ export mutation withdraw(staff: Staff, edit db: State, edit tx: Tx, id: Text) {
 // Otherwise someone could keep the rights that they've lost, by inviting another address of theirs.
 // With `ask_first`, the change is refused if there are any, in words that name them.
 fn withdraw_all_from(staff: Staff, edit db: State, edit tx: Tx, sender_id: Str, ask_first: Bool) {
+  claim if succeeds { lost_invitations(old db, db, sender_id) }
+
+  // Nobody is struck off the list while their account, and so their link, is left.
+  claim if succeeds {
+    every id: Text {
+      if (old db).invitations.row(id)?.sender_id == sender_id {
+        members.withdraw_invitation(id: id) returned _
+      }
+    }
+  }
+
   ids = db.invitations.all_with_key(it => it.sender, sender_id).keys()
   if ask_first and not ids.is_empty() {
     names = ids.map(id => account.name_of(db, id)).join(", ")
@@ -110,7 +125,19 @@ fn withdraw_all_from(staff: Staff, edit db: State, edit tx: Tx, sender_id: Str, 
     fail calls.invalid("Their {noun} to {names} will be withdrawn.").with_code(would_withdraw)
   }
 
-  for id in ids { withdraw(staff, edit db, edit tx, id) }
+  for done, id in ids {
+    invariant identical(db.reviews, old db.reviews)
+    invariant every other: Text {
+      if ids[..done].has(other) {
+        db.invitations.row(other) is none and db.names.row(other) is none
+      } else {
+        db.invitations.row(other) == (old db).invitations.row(other)
+          and db.names.row(other) == (old db).names.row(other)
+      }
+    }
+
+    withdraw(staff, edit db, edit tx, id)
+  }
 }
 
 export mutation set_role(
@@ -121,6 +148,10 @@ export mutation set_role(
   role: Role,
   ask_first: Bool = false,
 ) {
+  claim if succeeds and (old tx).members.get(id) is some(member) {
+    if role.rank() < member.role { lost_invitations(old db, db, id) } else { identical(db, old db) }
+  }
+
   access.check_not_overruling(db, staff, tx.members.get(id))
   roles.check_at_least(staff.role, :admin)
   is_lower = tx.members.get(id) is some(member) and role.rank() < member.role
@@ -137,17 +168,46 @@ export mutation set_disabled(
   is_disabled: Bool,
   ask_first: Bool = false,
 ) {
-  access.check_not_overruling(db, staff, tx.members.get(id))
-  if is_disabled and not access.is_admin(staff) {
-    db.disabled_by_lead.put(id, ())
-  } else {
-    db.disabled_by_lead.remove(id)
+  claim if succeeds and is_disabled { lost_invitations(old db, db, id) }
+  claim if not is_disabled {
+    identical(db.names, old db.names) and identical(db.reviews, old db.reviews)
   }
 
+  // A lead teacher can't touch an admin's disabling, and an admin's never passes for theirs.
+  claim if succeeds {
+    not access.overrules_admin(staff, old db, (old tx).members.get(id))
+  }
+
+  claim if succeeds {
+    (db.disabled_by_lead.row(id) is not none) == (is_disabled and staff.role < Role.admin.rank())
+  }
+
+  access.check_not_overruling(db, staff, tx.members.get(id))
   if is_disabled {
     members.disable(edit tx, id, members.as_staff(staff), database)
     withdraw_all_from(staff, edit db, edit tx, id, ask_first)
   } else {
     members.enable(edit tx, id, members.as_staff(staff), database)
+  }
+
+  if is_disabled and not access.is_admin(staff) {
+    db.disabled_by_lead.put(id, ())
+  } else {
+    db.disabled_by_lead.remove(id)
+  }
+}
+
+// ## What the claims mean
+
+// All of this sender's invitations have gone, with their names. Other invitations, other names and
+// all reviews are as they were.
+spec fn lost_invitations(before: State, after: State, sender_id: Str) -> Bool {
+  identical(after.reviews, before.reviews) and every id: Text {
+    if before.invitations.row(id)?.sender_id == sender_id {
+      after.invitations.row(id) is none and after.names.row(id) is none
+    } else {
+      after.invitations.row(id) == before.invitations.row(id)
+        and after.names.row(id) == before.names.row(id)
+    }
   }
 }
