@@ -1,60 +1,14 @@
 #!/usr/bin/env python3
 """Sends a busy year's reviews to the built server, kills it, and checks the ranking after a restart
 against one that's worked out here."""
-import http.client
-import json
-import os
 import random
-import subprocess
 import tempfile
-import time
 from concurrent.futures import ThreadPoolExecutor
-from contextlib import closing, contextmanager
 from fractions import Fraction
 
+from built_server import call, server
+
 ACTIVITY_COUNT, REVIEW_COUNT = 150, 10_000
-PORT = int(os.environ["PORT"])
-ADMIN = {"email": "admin@example.com", "password": "a-long-enough-password"}
-
-
-def request(method, path, body=None, cookie=""):
-    headers = {"content-type": "application/json", "origin": f"http://127.0.0.1:{PORT}", "cookie": cookie}
-    with closing(http.client.HTTPConnection("127.0.0.1", PORT, timeout=60)) as connection:
-        connection.request(method, path, body, headers)
-        reply = connection.getresponse()
-        text = reply.read()
-    assert reply.status < 300, (path, reply.status, text)
-    return reply, text
-
-
-def call(cookie, name, **arguments):
-    return json.loads(request("POST", f"/_calls/{name}", json.dumps(arguments), cookie)[1])
-
-
-def sign_in():
-    reply, _ = request("POST", "/_calls/account/sign_in", json.dumps(ADMIN))
-    return "; ".join(it.split(";")[0] for it in reply.headers.get_all("set-cookie"))
-
-
-def wait_until_serving():
-    for _ in range(600):
-        try:
-            return request("GET", "/healthz")
-        except OSError:
-            time.sleep(0.1)
-    raise TimeoutError("the server didn't start")
-
-
-@contextmanager
-def server(data):
-    settings = {"DATA": data, "ADMIN_EMAIL": ADMIN["email"], "ADMIN_PASSWORD": ADMIN["password"]}
-    process = subprocess.Popen([os.environ["PROGRAM"]], env=os.environ | settings, stderr=subprocess.DEVNULL)
-    try:
-        wait_until_serving()
-        yield sign_in()
-    finally:
-        process.kill()
-        process.wait()
 
 
 def add_activity(cookie, number):
