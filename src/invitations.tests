@@ -27,7 +27,7 @@ test "a disabling that would withdraw an invitation asks first" with scenarios, 
     before = bea.send(Server.people.list())
     choose(tab, "ada", "Disable")
     expect tab.is_visible("Disable ada?")
-    expect tab.is_visible("Their invitation to max will be withdrawn.")
+    expect tab.is_visible("This invitation will be withdrawn: max.")
     tab.click("Cancel")
     expect bea.send(Server.people.list()) == before and can_sign_in("ada")
 
@@ -70,11 +70,11 @@ test "a screen that's out of date still asks, but at most twice" with scenarios,
     choose(tab, "lee", "Disable")
     tab.set_network(:ok)
     wait(10s)
-    expect tab.is_visible("Their invitation to sam will be withdrawn.")
+    expect tab.is_visible("This invitation will be withdrawn: sam.")
 
     _ = invite(lee, "tom")
     tab.click("Disable")
-    expect tab.is_visible("Their invitations to sam, tom will be withdrawn.")
+    expect tab.is_visible("These invitations will be withdrawn: sam, tom.")
 
     _ = invite(lee, "uma")
     tab.click("Disable")
@@ -92,7 +92,7 @@ test "a demotion withdraws just that sender's waiting invitations" with scenario
     expect labels(tab, "sam") == ["Invited by lee"]
     choose(tab, "lee", "Make teacher")
     expect tab.is_visible("Change lee's role to teacher?")
-    expect tab.is_visible("Their invitation to sam will be withdrawn.")
+    expect tab.is_visible("This invitation will be withdrawn: sam.")
     tab.click("Change role")
     expect invitees(ada) == ["uma"]
     expect not joins("sam", sams) and can_sign_in("tom") and joins("uma", umas)

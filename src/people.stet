@@ -121,8 +121,8 @@ fn withdraw_all_from(staff: Staff, edit db: State, edit tx: Tx, sender_id: Str, 
   ids = db.invitations.all_with_key(it => it.sender, sender_id).keys()
   if ask_first and not ids.is_empty() {
     names = ids.map(id => account.name_of(db, id)).join(", ")
-    noun = if ids.size == 1 { "invitation" } else { "invitations" }
-    fail calls.invalid("Their {noun} to {names} will be withdrawn.").with_code(would_withdraw)
+    subject = if ids.size == 1 { "This invitation" } else { "These invitations" }
+    fail calls.invalid("{subject} will be withdrawn: {names}.").with_code(would_withdraw)
   }
 
   for done, id in ids {

@@ -52,7 +52,7 @@ view PeopleScreen() at "/people" in Shell {
 }
 
 view PersonName(person: Person) {
-  <span class="row">
+  <span class="row person">
     {person.name}
     if person.is_disabled {
       <span class="badge">
