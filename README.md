@@ -8,6 +8,8 @@ Open http://127.0.0.1:8081 and sign in with those. Add some activities, and invi
 
 Nobody can join without an invitation, so a server that has never been given those two settings starts with nobody who can sign in. Admins give out roles, and can demote or disable each other.
 
+To shut someone out, disable them under People. That also withdraws their invitations that haven't been accepted, as a demotion does, and only an admin can undo an admin's disabling. The app can't know that two addresses belong to one person, so **a second account that's already in use has to be disabled by hand.** An invitation that's marked "Invited" with no sender is from before senders were kept, and has to be withdrawn by hand.
+
 **Teachers: sign out of a shared device when you've finished with it.** A sign-in lasts 30 days, and until then whoever picks the device up can write, edit and delete reviews as you.
 
 [NOTES.md](NOTES.md) has the rules. Start reading at src/state.stet, which has the data and its rules, src/access.stet, which says who may see what, and src/finder.stet, which gives the ranking. The page is in site/, and share/ has what both sides use.
@@ -28,6 +30,10 @@ The proofs take Stet's store on trust, and say nothing of a call that panics or 
 - **It's untried if it has no session short enough,** went badly if fewer than half of those were worthwhile, and otherwise went well. Within a group, none comes before one that was worthwhile more often.
 - **Sessions longer than the time available make no difference** to the groups or their order, even in a tie.
 
+**Of the mutations that change an account.** The compiler checks that no other code of the app's disables, enables, gives a role, invites or withdraws. What Stet's library then does to sign-ins and links is only tested.
+- **Disabling someone, or giving them a lower role, withdraws every invitation that's recorded as theirs,** and frees those names. Other invitations, other names and all reviews stay as they were. Enabling or promoting someone changes no name or review. That an invitation is recorded when it's sent, and struck off when it's accepted, is only tested.
+- **A lead teacher can't enable, disable again or withdraw someone who counts as disabled by an admin.** That's anyone who is disabled and isn't marked as disabled by a lead teacher. A lead teacher's disabling sets that mark, and an admin's disabling or any enabling clears it. That they can't invite the address again, and that the changes which are allowed go through, is only tested.
+
 **Of single functions.**
 - A teacher's new review of any activity on the list is accepted, and saved as they gave it, unless it's of a timed session that they've already reviewed. An author's edit is saved as given too, unless they made it on an older version. An edit or a deletion touches no other review.
 - An activity's figures, the counts for its chart and how it went in the time available are those of its saved reviews. Every length of session is in just one column.
@@ -41,9 +47,10 @@ The proofs take Stet's store on trust, and say nothing of a call that panics or 
 - A review has nowhere to put anything about a child, by its type, and the server refuses extra fields.
 - A visitor is refused by every route but those for joining, signing in or out, and choosing a password.
 - A timer goes once its own review is saved, even if the reply is lost, and no other review ends it. It also goes at a sign-out, even with no network, and never passes to the next person at the device.
-- Which of two tied activities comes first, the act of retiring one, invitations and roles.
+- Which of two tied activities comes first, and the act of retiring one.
+- The rest of invitations and roles. Drawn runs of changes to accounts are compared with a plain model, for who is listed, what's refused and which links work. Scenes cover the confirmation, and data from before senders were kept.
 - Screens that are out of date, people acting at once, lost replies, and crashes.
-- test/busy_year.py sends 10,000 reviews to the built server, kills it, and compares the ranking with one that it works out itself.
+- test/busy_year.py sends 10,000 reviews to the built server, kills it, and compares the ranking with one that it works out itself. test/many_invitations.py disables an admin who has sent 10,000 invitations.
 
 The app can't stop a lead teacher from naming a child in an activity's description, though the form asks them not to. A colleague who has the page open sees a review arrive, and whoever runs the server can read when each was written.
 
