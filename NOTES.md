@@ -23,7 +23,8 @@ None.
 - Disabling, enabling or demoting someone changes no review, and no name on one.
 
 ### The child
-- Nothing about the child is recorded. A review holds the activity, the minutes, whether it was interrupted, whether it was worthwhile, who wrote it and when, and a random number if it was timed. It has no place to type anything else.
+- Nothing about the child is recorded. A review holds the activity, the minutes, whether it was interrupted, whether it was worthwhile, who wrote it and when, and a random number if it was timed. It has no place to type anything else. That number is kept, with its teacher, after the review is deleted.
+- The times at which a session started and stopped never leave the device.
 - Only its author is shown the time that a review was written, since a teacher and a time together could point to a child. Colleagues who have the page open may still see a named review arrive. The server may keep when it was written, in its data and its log, even after it's deleted.
 
 ### The ranking
@@ -33,7 +34,12 @@ None.
 - A session longer than the time available never counts in an activity's favor. It doesn't count against it or settle a tie either.
 - An activity with no session short enough is listed as untried, apart from those that went badly.
 - Every activity that isn't retired is listed exactly once.
-- A timed session has only one review, even if a reply is lost or it's open in two tabs.
+
+### Timed sessions
+- A timed session is saved at most once, as it was answered, whatever the network or other tabs do. The first answer that's saved stands. A repeat shows no error, and never undoes an edit or a deletion of that review.
+- It stays on the device until it's saved, discarded, or erased by a sign-out or a colleague's sign-in. If a sign-in ends by itself, it waits for that teacher. Until it's saved it counts nowhere.
+- An answered session can't be changed or discarded, unless its activity has been deleted.
+- Nobody sees a colleague's waiting sessions, or has one saved under their own name. Nothing is saved for someone who is disabled.
 
 ### The list
 - Every review is of an activity on the list, so an activity that has reviews can't be deleted.
@@ -54,4 +60,11 @@ None.
 - A percentage is rounded down, so 100% means every time.
 - The subject and age filters stay in the open page. They're never sent or stored, and an activity for any age passes every age filter.
 - A lead teacher can retire an activity and bring it back. It's left out of the ranking meanwhile, and keeps its reviews and its title. It can still be reviewed from its own screen, since a session may have been under way.
-- A teacher has one timer on each device. It rounds up to a whole minute, and suggests no minutes if it ran for over 240. It stays until its review is saved, it's discarded, or they sign out. Once it has been stopped, their next review of that activity on the device is taken as its review. If their session ends by itself, it waits for them until a colleague signs in on that device, who never sees it.
+- A teacher has one running timer on each device, which shows its activity's steps and materials. It rounds up to a whole minute, and gives no minutes if it ran for over 240. Stopping it keeps them on their screen, and puts the session on that device's "To review" list, which has no limit and shows the oldest first.
+- Until a session is answered, its minutes and ending can be corrected, or it can be discarded after confirming. One tap answers it, once it has minutes. It's then "Waiting to send", is sent within a minute of the open app having a network, and is dated when it's saved.
+- A session is saved even if its activity has been renamed or retired. If that was deleted, the session says so, can only be discarded, and holds up no other.
+- The ordinary review form never takes a timed session as its own. It says when the chosen activity has one waiting.
+- With no network, an open page can still start, read the steps, stop and answer. Find shows the last ranking that it loaded, under the minutes that it was for, and says that it may be out of date.
+- If a timer is running or the list isn't empty, Sign out says how many sessions would be lost, and asks first. Confirming erases them, even with no network.
+- A timer from before there was a list keeps running, or is on the list if it had been stopped.
+- On a phone, the list leaves room for the ranking, no notice covers the bottom bar, and each of My reviews takes three lines at most.
