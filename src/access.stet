@@ -55,9 +55,11 @@ pub fn own_reviews(db: State, user: User) -> List<(Text, Review)> {
   db.reviews.all_with_key(it => it.author, user.id).map(row => (row.key(), row.value()))
 }
 
-// A colleague's timers make no difference, even if one has the same id.
+// This stays true once that review has been deleted. A colleague's timers make no difference, even
+// if one has the same id.
 pub fn has_reviewed(db: State, user: User, timer_id: TimerId) -> Bool {
   db.reviews.count_by(it => it.timer, (user.id, timer_id)) > 0
+    or db.deleted_timers.has((user.id, timer_id))
 }
 
 // Returns none if the review is someone else's.

@@ -40,9 +40,7 @@ export mutation add(
   session: Session,
   timer_id: TimerId? = none,
 ) -> Text {
-  spec is_repeat = timer_id is not none
-    and (old db).reviews.entries()
-      .any(it => it.1.author_id == user.id and it.1.timer_id == timer_id)
+  spec is_repeat = timer_id is some(timed) and was_saved(old db, user.id, timed)
 
   // Any teacher can review any activity on the list, and it's saved as they gave it. The exception
   // is a timed session that they've already reviewed.
@@ -105,4 +103,13 @@ export mutation delete(user: User, edit db: State, seen: Seen<Review>) {
   saved = access.review_to_change(db, user, id)
   seen.check_unchanged(Review { id, session: saved.session })
   db.reviews.remove(id)
+  if saved.timer_id is some(timed) { db.deleted_timers.put((user.id, timed), ()) }
+}
+
+// ## What the claims mean
+
+// This looks at every saved review, and uses no index.
+spec fn was_saved(db: State, author_id: Str, timer_id: Int) -> Bool {
+  db.reviews.entries().any(it => it.1.author_id == author_id and it.1.timer_id == timer_id)
+    or db.deleted_timers.row((author_id, timer_id)) is not none
 }

@@ -136,6 +136,19 @@ test "of several reviews of one timer at once, each teacher's first is saved" wi
   })
 }
 
+test "deleting a timed review doesn't let its session be saved again" with scenarios {
+  play(() => {
+    ((ann, _), (lead, _)) = (invited("ann"), invited("lee", :lead))
+    adding = Server.reviews.add(add_activity(lead, "Origami"), good(5), 7)
+    ann.send(Server.reviews.delete(Seen.of(Review { id: ann.send(adding), session: good(5) })))
+    kill()
+    start([])
+    expect ann.send(adding) fails e and e.kind is :invalid
+    _ = lead.send(adding)
+    expect own_sessions(ann).is_empty() and own_sessions(lead) == [good(5)]
+  })
+}
+
 test "a review is saved once, even if the server crashes or its disk fails" with scenarios {
   play(() => {
     (lead, _) = invited("lee", :lead)

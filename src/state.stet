@@ -72,6 +72,10 @@ pub type State {
   pub activities: store.Table<Text, Activity, store.InMemory, ActivityIndexes> = store.Table(),
   pub reviews: store.Table<Text, Review, store.InMemory, ReviewIndexes> = store.Table(),
 
+  // The author and timer id of each timed review that has been deleted, since a device that never
+  // heard that it was saved may send it again.
+  pub deleted_timers: store.Table<(Text, Int), ()> = store.Table(),
+
   // By the invitee's user id. One from a release that didn't keep senders has no row.
   pub invitations: store.Table<Text, Invitation, store.InMemory, InvitationIndexes> = store.Table(),
 
@@ -103,7 +107,7 @@ pub State is saved_state.Stored {
   // This runs after every change, whichever mutation, job or sign-up made it. If a rule is broken,
   // nothing is saved. state.tests breaks each one on purpose.
   fn rules(before: State, after: State, edit tx: saved_state.Tx) {
-    State { names, activities, reviews, invitations, disabled_by_lead: _ } = after
+    State { names, activities, reviews, deleted_timers, invitations, disabled_by_lead: _ } = after
 
     only_own_name = names.all_changes(before.names, (member_id, _, _) => member_id == tx.user_id)
     kept_own_name = tx.keeps_rule(
@@ -181,11 +185,25 @@ pub State is saved_state.Stored {
       ((author_id, timer_id)) => {
         id = timer_id else return true
         reviews.count_by(it => it.timer, (author_id, id)) == 1
+          and not deleted_timers.has((author_id, id))
       },
     )
 
     kept_once = tx.keeps_rule("a timed session has only one review", is_reviewed_once)
     proved require kept_once
+
+    // Otherwise the rule above would let it be saved a second time.
+    remembers_timer = reviews.all_changes(before.reviews, (_, earlier, later) => {
+      saved = earlier else return true
+      id = saved.timer_id else return true
+      later?.timer_id == id or deleted_timers.has((saved.author_id, id))
+    })
+
+    kept_timers = tx.keeps_rule(
+      "a timed session that was saved is never forgotten",
+      remembers_timer and deleted_timers.all_old_rows(before.deleted_timers, _ => false),
+    )
+    proved require kept_timers
   }
 
   // These run after every change too, and a new release tests them on the rows that it starts with.

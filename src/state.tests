@@ -18,13 +18,15 @@ fn a_review(
 }
 
 // Returns whether the rules let `user_id` make this edit, starting from a State with two
-// activities, in which Ann has reviewed origami today.
+// activities, in which Ann has reviewed origami today, and timed it twice.
 fn is_allowed(user_id: Str, role: Int = 0, now: Moment = today, make_edit: fn(edit State)) -> Bool {
   var before = State {}
   before.names.insert("ann", "Ann Lee")
   before.activities.insert("origami", an_activity("Origami"))
   before.activities.insert("haiku", an_activity("Haiku"))
   before.reviews.insert("1", a_review("ann"))
+  before.reviews.insert("timed", Review { ..a_review("ann"), timer_id: 1 })
+  before.deleted_timers.insert(("ann", 2), ())
   var after = copy before, tx = saved_state.fake_tx(user_id, now, role)
   make_edit(edit after)
   saved_state.run_rules(before, after, edit tx)
@@ -110,6 +112,28 @@ test "a timed session has only one review" {
   expect is_repeat != is_allowed("bo", db => {
     db.reviews.put("2", Review { ..a_review("bo"), timer_id: first })
     db.reviews.put("3", Review { ..a_review("bo", "haiku"), timer_id: second })
+  })
+}
+
+test "a timed session whose review was deleted isn't saved again" {
+  (deleter, deleted_id) = (each("ann", "bo"), each(7, 8))
+  is_repeat = deleter == "bo" and deleted_id == 7
+  expect is_repeat != is_allowed("bo", db => {
+    db.deleted_timers.put((deleter, deleted_id), ())
+    db.reviews.put("2", Review { ..a_review("bo"), timer_id: 7 })
+  })
+}
+
+test "a timed session that was saved is never forgotten" {
+  expect not is_allowed("ann", db => db.reviews.remove("timed"))
+  expect not is_allowed("ann", db => {
+    db.reviews.put("timed", Review { ..a_review("ann"), timer_id: each(none, some(9)) })
+  })
+
+  expect not is_allowed("ann", db => db.deleted_timers.remove(("ann", 2)))
+  expect is_allowed("ann", db => {
+    db.reviews.remove("timed")
+    db.deleted_timers.put(("ann", 1), ())
   })
 }
 
