@@ -21,6 +21,8 @@ pub fn activities(db: State, _user: User) -> List<(Text, Activity)> {
 
 pub fn activity(db: State, _user: User, id: Str) -> Activity { find_activity(db, id) }
 
+pub fn has_activity(db: State, _user: User, id: Str) -> Bool { db.activities.has(id) }
+
 // The server makes a `Staff` only for a lead teacher or an admin.
 pub fn activity_to_change(db: State, _lead: Staff, id: Str) -> Activity { find_activity(db, id) }
 

@@ -19,6 +19,7 @@ test "each route keeps users apart" with scenarios {
     :shared("/_calls/evidence/*"),
     :shared("/_calls/finder/suggest"),
     :shared_input("/_calls/reviews/add", "activity_id"),
+    :shared_input("/_calls/reviews/add_timed", "activity_id"),
   ])
 }
 

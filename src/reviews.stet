@@ -72,6 +72,26 @@ export mutation add(
   id
 }
 
+// The device may forget a session only once it's `saved`, whether by this call or an earlier one.
+pub type Delivery = saved | activity_deleted
+
+// A device sends an answered session by itself, from any of its tabs, until it hears a reply.
+export mutation add_timed(
+  user: User,
+  edit db: State,
+  edit tx: Tx,
+  activity_id: Text,
+  session: Session,
+  timer_id: TimerId,
+) -> Delivery {
+  run in background
+
+  if access.has_reviewed(db, user, timer_id) { return :saved }
+  if not access.has_activity(db, user, activity_id) { return :activity_deleted }
+  _ = add(user, edit db, edit tx, activity_id, session, timer_id)
+  :saved
+}
+
 export mutation update(user: User, edit db: State, id: Text, change: Edit<Session>) -> Session {
   // Its author's edit is accepted unless they saw an older version, and it's all that changes.
   claim succeeds

@@ -162,6 +162,52 @@ test "a review is saved once, even if the server crashes or its disk fails" with
   })
 }
 
+// ## Answers that a device sends by itself
+
+test "a repeated answer is accepted, and undoes no edit or deletion" with scenarios {
+  play(() => {
+    (lead, _) = invited("lee", :lead)
+    id = add_activity(lead, "Origami")
+    repeat = Server.reviews.add_timed(id, bad(4), 7)
+    expect lead.send(Server.reviews.add_timed(id, good(5), 7)) == :saved
+    expect lead.send(repeat) == :saved and own_sessions(lead) == [good(5)]
+
+    review_id = copy lead.send(Server.reviews.mine(Query {})).rows[0].review.id
+    _ = lead.send(Server.reviews.update(review_id, Edit.of(good(5), bad(9))))
+    expect lead.send(repeat) == :saved and own_sessions(lead) == [bad(9)]
+
+    lead.send(Server.reviews.delete(Seen.of(Review { id: review_id, session: bad(9) })))
+    expect lead.send(repeat) == :saved and own_sessions(lead).is_empty()
+
+    lead.send(Server.activities.delete(Seen.of(lead.send(Server.activities.one(id)))))
+    expect lead.send(repeat) == :saved
+    expect lead.send(Server.reviews.add_timed(id, good(5), 8)) == :activity_deleted
+  })
+}
+
+test "of different answers to one session at once, one is saved and none is refused"
+    with scenarios {
+  play(() => {
+    (lead, _) = invited("lee", :lead)
+    (id, answers) = (add_activity(lead, "Origami"), [good(5), bad(5), good(6)])
+    replies = tasks.map_index(3, i => lead.post_call(Server.reviews.add_timed(id, answers[i], 7)))
+    expect replies.all(it => it.status() == 200 and it.body == `"saved"`)
+    expect own_sessions(lead) is [saved] and answers.has(saved)
+  })
+}
+
+test "an answer is saved once, even if the server crashes or its disk fails" with scenarios {
+  play(() => {
+    (lead, _) = invited("lee", :lead)
+    sending = Server.reviews.add_timed(add_activity(lead, "Origami"), good(5), 7)
+    _ = simulate(() => lead.post_call(sending))
+    expect lead.send(sending) == :saved
+    kill()
+    start([])
+    expect own_sessions(lead) == [good(5)]
+  })
+}
+
 // ## Through the page
 
 fn answer(tab: BrowserTab, minutes: Str, ending: Str, verdict: Str) {
