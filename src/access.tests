@@ -47,8 +47,10 @@ const only_for_admins = """
   /_calls/people/set_disabled
   """
 
-const changes_to_the_list =
-  "/_calls/activities/* except /_calls/activities/list /_calls/activities/one"
+const changes_to_the_list = """
+  /_calls/activities/* except /_calls/activities/list /_calls/activities/all
+  /_calls/activities/one
+  """
 
 // This is called for each of two users, on one server. If the test can't make an export work, it
 // prints a line to add here, and a release waits for that.

@@ -35,6 +35,11 @@ export query list(user: User, db: State) -> List<Listed> {
   })
 }
 
+// Every screen has these, so that a timer can show any activity's steps with no network.
+export query all(user: User, db: State) -> List<Activity> {
+  access.activities(db, user).map(((id, saved)) => shown(id, saved))
+}
+
 export query one(user: User, db: State, id: Text) -> Activity {
   shown(id, access.activity(db, user, id))
 }

@@ -1,11 +1,11 @@
 // One activity: how to run it, and how it has gone.
 import extra/data_table { Query }
-import ../../share/activity { Details }
 import ../../share/session { Minutes }
 import ../../src/account
 import ../../src/activities
 import ../../src/evidence
 import ./evidence_views { BandChart, Figures, ForYourTime, ReviewTable }
+import ./instructions { Instructions }
 import ./layout { Shell }
 import ./lead_menu { LeadMenu }
 import ./tags { SubjectTag }
@@ -64,19 +64,4 @@ view ActivityScreen(
       </div>
     }
   </div>
-}
-
-view Instructions(details: Details) {
-  <aside class="card stack instructions">
-    <h2>"How to run it"</h2>
-    if details.steps.is_blank() {
-      <p class="muted">"No steps have been written yet."</p>
-    } else {
-      <p>{details.steps}</p>
-    }
-    if not details.materials.is_blank() {
-      <h3>"What to bring"</h3>
-      <p>{details.materials}</p>
-    }
-  </aside>
 }

@@ -5,6 +5,7 @@ import router
 import widgets/dialog
 import widgets/toasts
 import ../../src/account
+import ../../src/activities
 import ./sign_in { SignInAgain }
 import ./timer { TimerBar }
 
@@ -27,6 +28,7 @@ pub view Lobby(children: view()) in Layout { <main class="flow narrow">children(
 pub view Shell(children: view()) in Layout {
   live name = await Server.account.my_name()
   live is_lead = await Server.account.is_lead()
+  live known = await Server.activities.all()
 
   // Shows what colleagues have done meanwhile.
   task live { await Server.follow_changes() }
@@ -57,7 +59,7 @@ pub view Shell(children: view()) in Layout {
       </a>
     </header>
     <main class="flow">
-      <TimerBar/>
+      <TimerBar activities={@known}/>
       children()
     </main>
   </div>

@@ -17,11 +17,14 @@
 .clock.number { font-size: 1.5rem; font-weight: 600 }
 .row { flex-wrap: nowrap }
 .row > * { min-height: 2.75rem; color: var(--foreground); background: var(--card) }
-.discard { order: 1; color: inherit }
-.discard:hover { color: var(--foreground) }
+.discard { order: 1 }
+.ghost { min-height: 2.75rem; color: inherit }
+.ghost:hover, .toggle[aria-expanded=true] { color: var(--foreground); background: var(--card) }
+.steps { order: 2; flex-basis: 100%; max-height: 40dvh; margin: 0.375rem 0 0 -0.5rem; overflow-y: auto; border-radius: var(--radius) }
+.steps :global(.card) { padding: 1rem; color: var(--foreground) }
 
 @media (max-width: 40rem) {
-  .title { flex-basis: calc(100% - 4rem) }
+  .title { flex-basis: calc(100% - 11rem) }
   .discard { order: 0 }
   .clock { flex: 1 }
 }

@@ -6,8 +6,11 @@ import json { Json }
 import router
 import storage
 import widgets/dialog
+import ../../share/activity { Details }
 import ../../share/session { Ending, Minutes, TimerId, minutes_for, timer_id_count }
+import ../../src/activities { Activity }
 import ../../src/reviews
+import ./instructions { Instructions }
 
 // `minutes` is none if the timer was left running for longer than a session can be, and `id` is
 // none if an earlier release stopped it.
@@ -43,11 +46,13 @@ pub view StartButton(activity_id: Str, title: Str, ...button) {
   </button>
 }
 
-pub view TimerBar() {
+pub view TimerBar(activities: [Activity]) {
   current = @timer.value else return
+  details = activities.first_where(it => it.id == current.activity_id)?.details
 
   <aside class="timer" aria-label="Timer">
-    <a class="title" href="/activities/{current.activity_id}">{current.title}</a>
+    <a class="title" href="/activities/{current.activity_id}">{details?.title else current.title}</a>
+    <Steps key={current.started_at} details={details}/>
     <button class="ghost icon discard" aria-label="Discard the timer" on.click={discard()}>
       <Icon name={icons.x}/>
     </button>
@@ -60,6 +65,24 @@ pub view TimerBar() {
       <Running started_at={current.started_at}/>
     }
   </aside>
+}
+
+// These open inside the bar, so that Cut short stays in reach while they're being read.
+view Steps(details: Details?) {
+  var is_open = false
+
+  <button class="ghost toggle" aria-expanded={@is_open} on.click={@is_open = not @is_open}>
+    <Icon name={icons.list_ordered}/>"Steps"
+  </button>
+  if @is_open {
+    <div class="steps" role="region" aria-label="Steps and materials" tabindex="0">
+      if details is some(found) {
+        <Instructions details={found}/>
+      } else {
+        <p>"The steps can't be found. This activity may have been deleted."</p>
+      }
+    </div>
+  }
 }
 
 view Running(started_at: Moment) {
