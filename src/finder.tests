@@ -1,5 +1,5 @@
 import test_tabs { BrowserTab, css }
-import server/scenarios { TestClient, becomes_true }
+import server/scenarios { TestClient, becomes_true, kill, start, wait }
 import ./activities { add_activity, details_for }
 import ./main { play }
 import ./people { invited }
@@ -96,5 +96,61 @@ test "an open ranking follows a colleague's work, from an empty list on" with sc
     expect tab.has_text(css(".empty"), "Your lead teacher can add some.")
     review(lead, add_activity(lead, "Haiku"), [bad(10)])
     expect becomes_true(15s, () => groups(tab) == " / Haiku / ")
+  })
+}
+
+// ## With no network
+
+pub fn out_of_date(tab: BrowserTab) -> List<Text> { tab.texts(css(".behind")) }
+
+test "the last ranking outlasts a visit to another screen, and says that it may be out of date"
+    with scenarios, test_tabs {
+  play(() => {
+    ((ann, _), (lead, _)) = (invited("ann"), invited("lee", :lead))
+    review(lead, add_activity(lead, "Mural"), [good(25)])
+    tab = ann.open_tab("/")
+    tab.click("30 minutes")
+    wait(5s)
+    expect out_of_date(tab).is_empty()
+
+    is_server_down = each(false, true)
+    if is_server_down { kill() } else { tab.set_network(:offline) }
+    tab.click("Mural")
+    wait(6m)
+    expect tab.is_visible("The server can't be reached. Please try again.")
+    if each(false, true) { tab.back() } else { tab.click("Find") }
+    expect groups(tab) == "Mural /  / " and tab.is_visible("Went well in 30 minutes or less")
+    expect out_of_date(tab) == ["This ranking is for 30 minutes, and may be out of date."]
+
+    tab.click("5 minutes")
+    wait(10s)
+    expect groups(tab) == "Mural /  / " and tab.is_visible("Went well in 30 minutes or less")
+
+    if is_server_down { start([]) } else { tab.set_network(:ok) }
+    expect becomes_true(30s, () => groups(tab) == " /  / Mural" and out_of_date(tab).is_empty())
+  })
+}
+
+test "a ranking that's slow to come leaves the last one, which is marked"
+    with scenarios, test_tabs {
+  play(() => {
+    (lead, _) = invited("lee", :lead)
+    review(lead, add_activity(lead, "Mural"), [good(25)])
+    tab = lead.open_tab("/")
+    tab.set_network(:lost_request(100), only: "/_calls/")
+    tab.click("30 minutes")
+    wait(2500ms)
+    expect groups(tab) == " /  / Mural"
+    expect out_of_date(tab) == ["This ranking is for 10 minutes, and may be out of date."]
+  })
+}
+
+test "if no ranking was ever loaded, Find says that there's no network" with scenarios, test_tabs {
+  play(() => {
+    tab = invited("ann").0.open_tab("/reviews")
+    tab.set_network(:offline)
+    tab.click("Find")
+    wait(10s)
+    expect tab.texts(css(".empty")) == ["The server can't be reached. Please try again."]
   })
 }

@@ -1,4 +1,6 @@
 // The first screen: a teacher enters the minutes that they have, and gets the ranking.
+import notices
+import tab
 import ../../share/activity { Ages, Subject }
 import ../../share/session { Minutes, max_minutes }
 import ../../src/account
@@ -12,27 +14,58 @@ const usual_minutes: List<Minutes> = [5, 10, 15, 20, 30, 45]
 var subject: Subject? = none
 var age: Ages? = none
 
+// This outlasts a visit to another screen, for a teacher who comes back with no network.
+var last_found: Suggestions? = none
+
+// It awaits no query, since it couldn't then be opened with no network.
 view FindScreen(edit minutes: Minutes = 10) at "/" in Shell {
-  live found = await Server.finder.suggest(@minutes)
-  live is_lead = await Server.account.is_lead()
+  live latest = Server.finder.suggest(@minutes)
+  var is_late = false
+  live is_behind =
+    @is_late or not tab.online or notices.all.any(it => it.kind is :out_of_date)
+
+  task remember {
+    restart on @latest
+
+    if @latest is some(found) {
+      (@last_found, @is_late) = (found, false)
+    } else {
+      await sleep(2s)
+      @is_late = true
+    }
+  }
 
   <title>"Find an activity"</title>
   <div class="asking" data-never-store="">
     <TimePicker minutes={edit @minutes}/>
     <Filters/>
   </div>
-  if @found.went_well.is_empty() and @found.went_badly.is_empty() and @found.untried.is_empty() {
-    <div class="empty">
-      if @is_lead {
-        <p>"There are no activities to choose from yet."</p>
-        <a class="button primary" href="/activities/new">"Add an activity"</a>
-      } else {
-        <p>"There are no activities to choose from yet. Your lead teacher can add some."</p>
-      }
-    </div>
+  if (@latest else @last_found) is some(found) {
+    if @is_behind {
+      <p class="alert warning behind" role="status">
+        "This ranking is for {found.available.with_noun("minute", "minutes")}, and may be out of date."
+      </p>
+    }
+    if found.went_well.is_empty() and found.went_badly.is_empty() and found.untried.is_empty() {
+      <NoActivities/>
+    } else {
+      <Results found={found}/>
+    }
   } else {
-    <Results found={@found}/>
+    <p class="empty" role="status">{@latest.failure?.message else "Loading the ranking…"}</p>
   }
+}
+
+view NoActivities() {
+  live is_lead = Server.account.is_lead()
+
+  <div class="empty">
+    <p>
+      "There are no activities to choose from yet."
+      if @is_lead == false { " Your lead teacher can add some." }
+    </p>
+    if @is_lead == true { <a class="button primary" href="/activities/new">"Add an activity"</a> }
+  </div>
 }
 
 view TimePicker(edit minutes: Minutes) {
