@@ -23,6 +23,9 @@ pub const timer_id_count = 1 << 50
 // A device draws one at random for each session that it times, so that none is reviewed twice.
 pub type TimerId = Int where 0 <= it < timer_id_count
 
+// What became of a timed session's answer. It's `saved` even if an earlier one was saved instead.
+pub type Delivery = saved | activity_deleted
+
 // Returns the minutes for a timed session, or none if it can't have been one.
 pub fn minutes_for(elapsed_ms: Int) -> Minutes? {
   claim (result is not none) == (0 < elapsed_ms <= 240 * 60_000)

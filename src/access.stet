@@ -64,6 +64,11 @@ pub fn has_reviewed(db: State, user: User, timer_id: TimerId) -> Bool {
     or db.deleted_timers.has((user.id, timer_id))
 }
 
+// A tab that's left open sends its answers with the cookie of whoever signs in next.
+pub fn check_is_author(user: User, author_id: Str) {
+  if author_id != user.id { fail calls.forbidden("That session is a colleague's.") }
+}
+
 // Returns none if the review is someone else's.
 pub fn written_at(user: User, review: Review) -> Moment? {
   claim (result is not none) == (review.author_id == user.id)

@@ -32,6 +32,7 @@ pub fn set_name(edit db: State, user_id: Str, name: UserName) {
   db.names.put(user_id, name)
 }
 
+export query my_id(user: User) -> Text { user.id }
 export query my_name(user: User, db: State) -> UserName { name_of(db, user.id) }
 
 export mutation rename(user: User, edit db: State, name: Edit<UserName>) -> UserName {

@@ -4,7 +4,7 @@ import fields
 import extra/data_table { Query, ServerPage }
 import server/backend { Tx, User }
 import server/private_rows { Private }
-import ../share/session { Session, TimerId }
+import ../share/session { Delivery, Session, TimerId }
 import ./access
 import ./state { State }
 
@@ -72,20 +72,18 @@ export mutation add(
   id
 }
 
-// The device may forget a session only once it's `saved`, whether by this call or an earlier one.
-pub type Delivery = saved | activity_deleted
-
 // A device sends an answered session by itself, from any of its tabs, until it hears a reply.
+// site/src/waiting.stet names these parameters too.
 export mutation add_timed(
   user: User,
   edit db: State,
   edit tx: Tx,
+  author_id: Text,
   activity_id: Text,
   session: Session,
   timer_id: TimerId,
 ) -> Delivery {
-  run in background
-
+  access.check_is_author(user, author_id)
   if access.has_reviewed(db, user, timer_id) { return :saved }
   if not access.has_activity(db, user, activity_id) { return :activity_deleted }
   _ = add(user, edit db, edit tx, activity_id, session, timer_id)

@@ -2,7 +2,6 @@ import tasks
 import test_tabs { BrowserTab, css, open_tab, role }
 import server/scenarios { TestClient, anonymous, kill, start, wait }
 import ../share/session { Ending, Minutes }
-import ./account { sign_in_by_form, signed_in }
 import ./activities { add_activity }
 import ./main { play }
 import ./people { invited }
@@ -166,10 +165,10 @@ test "a review is saved once, even if the server crashes or its disk fails" with
 
 test "a repeated answer is accepted, and undoes no edit or deletion" with scenarios {
   play(() => {
-    (lead, _) = invited("lee", :lead)
+    (lead, lead_id) = invited("lee", :lead)
     id = add_activity(lead, "Origami")
-    repeat = Server.reviews.add_timed(id, bad(4), 7)
-    expect lead.send(Server.reviews.add_timed(id, good(5), 7)) == :saved
+    repeat = Server.reviews.add_timed(lead_id, id, bad(4), 7)
+    expect lead.send(Server.reviews.add_timed(lead_id, id, good(5), 7)) == :saved
     expect lead.send(repeat) == :saved and own_sessions(lead) == [good(5)]
 
     review_id = copy lead.send(Server.reviews.mine(Query {})).rows[0].review.id
@@ -181,16 +180,17 @@ test "a repeated answer is accepted, and undoes no edit or deletion" with scenar
 
     lead.send(Server.activities.delete(Seen.of(lead.send(Server.activities.one(id)))))
     expect lead.send(repeat) == :saved
-    expect lead.send(Server.reviews.add_timed(id, good(5), 8)) == :activity_deleted
+    expect lead.send(Server.reviews.add_timed(lead_id, id, good(5), 8)) == :activity_deleted
   })
 }
 
 test "of different answers to one session at once, one is saved and none is refused"
     with scenarios {
   play(() => {
-    (lead, _) = invited("lee", :lead)
+    (lead, lead_id) = invited("lee", :lead)
     (id, answers) = (add_activity(lead, "Origami"), [good(5), bad(5), good(6)])
-    replies = tasks.map_index(3, i => lead.post_call(Server.reviews.add_timed(id, answers[i], 7)))
+    replies =
+      tasks.map_index(3, i => lead.post_call(Server.reviews.add_timed(lead_id, id, answers[i], 7)))
     expect replies.all(it => it.status() == 200 and it.body == `"saved"`)
     expect own_sessions(lead) is [saved] and answers.has(saved)
   })
@@ -198,8 +198,8 @@ test "of different answers to one session at once, one is saved and none is refu
 
 test "an answer is saved once, even if the server crashes or its disk fails" with scenarios {
   play(() => {
-    (lead, _) = invited("lee", :lead)
-    sending = Server.reviews.add_timed(add_activity(lead, "Origami"), good(5), 7)
+    (lead, lead_id) = invited("lee", :lead)
+    sending = Server.reviews.add_timed(lead_id, add_activity(lead, "Origami"), good(5), 7)
     _ = simulate(() => lead.post_call(sending))
     expect lead.send(sending) == :saved
     kill()
@@ -208,9 +208,18 @@ test "an answer is saved once, even if the server crashes or its disk fails" wit
   })
 }
 
+test "an answer that's sent with a colleague's cookie is saved for neither" with scenarios {
+  play(() => {
+    ((ann, ann_id), (lead, _)) = (invited("ann"), invited("lee", :lead))
+    sending = Server.reviews.add_timed(ann_id, add_activity(lead, "Origami"), good(5), 7)
+    expect lead.send(sending) fails e and e.kind is :forbidden
+    expect own_sessions(ann).is_empty() and own_sessions(lead).is_empty()
+  })
+}
+
 // ## Through the page
 
-fn answer(tab: BrowserTab, minutes: Str, ending: Str, verdict: Str) {
+pub fn fill_in(tab: BrowserTab, minutes: Str, ending: Str, verdict: Str) {
   tab.type("Minutes you got", minutes)
   tab.click(role(:radio, ending))
   tab.click(role(:radio, verdict))
@@ -226,13 +235,13 @@ test "a teacher reviews a session, corrects the review, and deletes it" with sce
     tab.click("Review a session")
     tab.type("Activity", "ori")
     tab.click(role(:option, "Origami"))
-    answer(tab, "7", "Interrupted", "Worthwhile")
+    fill_in(tab, "7", "Interrupted", "Worthwhile")
     tab.click("Save review")
     expect tab.texts(css("tbody td"))[..5]
       == ["Origami", "7", "Interrupted", "Worthwhile", "Mar 1, 2027, 9:00 AM"]
 
     tab.click("Edit your 7-minute review of Origami")
-    answer(tab, "12", "Finished", "Not worthwhile")
+    fill_in(tab, "12", "Finished", "Not worthwhile")
     tab.click("Save")
     expect tab.texts(css("tbody td"))[..4] == ["Origami", "12", "Finished", "Not worthwhile"]
 
@@ -255,7 +264,7 @@ test "no question is answered for a teacher, and a mistake is explained" with sc
     tab.click("Save review")
     expect tab.count(css(".field-error")) == 1
 
-    answer(tab, "0", "Finished", "Worthwhile")
+    fill_in(tab, "0", "Finished", "Worthwhile")
     tab.click("Save review")
     expect tab.is_visible("Enter whole minutes, from 1 to 240.") and own_sessions(lead).is_empty()
   })
@@ -265,7 +274,7 @@ test "a review is saved once, whatever the ward's network does" with scenarios, 
   play(() => {
     (lead, _) = invited("lee", :lead)
     tab = lead.open_tab("/reviews/new?activity={add_activity(lead, "Origami")}")
-    answer(tab, "7", "Finished", "Worthwhile")
+    fill_in(tab, "7", "Finished", "Worthwhile")
     tab.set_network(each(:lost_request(1), :lost_reply(1), :repeat(5s)))
     tab.click("Save review")
     wait(45s)
@@ -282,284 +291,5 @@ test "a teacher's reviews come newest first, a page at a time" with scenarios, t
     expect tab.texts(minutes) == List.filled_by(25, i => "{27 - i}")
     tab.click("Next page")
     expect tab.texts(minutes) == ["2", "1"]
-  })
-}
-
-// ## With the timer
-
-test "a timed session outlasts a reload, and fills in its review" with scenarios, test_tabs {
-  play(() => {
-    (lead, _) = invited("lee", :lead)
-    _ = (add_activity(lead, "Haiku"), add_activity(lead, "Origami"))
-    tab = lead.open_tab("/")
-    tab.click("Start Origami")
-    expect tab.is_disabled("Start Haiku")
-    wait(5m + 7s)
-    tab.reload()
-    expect tab.texts(css("[role=timer]")) == ["5:07"]
-
-    tab.click("Cut short")
-    tab.click(role(:radio, "Worthwhile"))
-    tab.click("Save review")
-    expect tab.texts(css("tbody td"))[..4] == ["Origami", "6", "Interrupted", "Worthwhile"]
-    expect tab.count(css(".timer")) == 0
-
-    // The next session of the same activity is a new one, with a form of its own.
-    tab.click("Find")
-    tab.click("Start Origami")
-    wait(150s)
-    tab.click("Finish")
-    expect not tab.is_checked(role(:radio, "Worthwhile"))
-    tab.click(role(:radio, "Not worthwhile"))
-    tab.click("Save review")
-    expect own_sessions(lead) == [bad(3), good(6, :interrupted)]
-  })
-}
-
-test "a session that's stopped with no network can be reviewed later" with scenarios, test_tabs {
-  play(() => {
-    (lead, _) = invited("lee", :lead)
-    (haiku, _) = (add_activity(lead, "Haiku"), add_activity(lead, "Origami"))
-    tab = lead.open_tab("/")
-    tab.set_network(:offline)
-    tab.click("Start Origami")
-    wait(150s)
-    tab.click("Finish")
-    wait(20m)
-    tab.set_network(:ok)
-
-    // A review of something else neither uses the timer nor clears it.
-    tab.visit("/reviews/new?activity={haiku}")
-    expect tab.value("Minutes you got") == ""
-    answer(tab, "9", "Finished", "Worthwhile")
-    tab.click("Save review")
-
-    expect tab.is_visible("Finished after 3 min")
-    tab.click("Review it")
-    tab.click(role(:radio, "Not worthwhile"))
-    tab.click("Save review")
-    expect own_sessions(lead) == [bad(3), good(9)]
-  })
-}
-
-fn pick(tab: BrowserTab, title: Str) {
-  tab.type("Activity", title)
-  tab.click(role(:option, title))
-}
-
-test "a timer outlasts a review of another activity from its own form" with scenarios, test_tabs {
-  play(() => {
-    (lead, _) = invited("lee", :lead)
-    _ = (add_activity(lead, "Haiku"), add_activity(lead, "Origami"))
-    tab = lead.open_tab("/")
-    tab.click("Start Origami")
-    wait(150s)
-    tab.click("Cut short")
-    pick(tab, "Haiku")
-    answer(tab, "9", "Finished", "Worthwhile")
-    tab.click("Save review")
-    expect own_sessions(lead) == [good(9)] and tab.is_visible("Interrupted after 3 min")
-  })
-}
-
-test "a timer goes when its activity is picked by hand and reviewed" with scenarios, test_tabs {
-  play(() => {
-    (lead, _) = invited("lee", :lead)
-    _ = add_activity(lead, "Origami")
-    tab = lead.open_tab("/")
-    tab.click("Start Origami")
-    wait(150s)
-    tab.click("Cut short")
-    tab.click("My reviews")
-    tab.click("Review a session")
-    pick(tab, "Origami")
-    answer(tab, "3", "Interrupted", "Worthwhile")
-    tab.click("Save review")
-    expect own_sessions(lead) == [good(3, :interrupted)] and tab.count(css(".timer")) == 0
-  })
-}
-
-test "however the form is reached, only a timer's own review ends it" with scenarios, test_tabs {
-  set_time_limit(3m)
-  play(() => {
-    (lead, _) = invited("lee", :lead)
-    (haiku, origami) = (add_activity(lead, "Haiku"), add_activity(lead, "Origami"))
-    tab = lead.open_tab("/")
-    tab.click("Start Origami")
-    wait(150s)
-    is_stopped = each(true, false)
-    if is_stopped { tab.click("Cut short") }
-    opened_for = each("", haiku, origami)
-    tab.visit("/reviews/new?activity={opened_for}")
-    expect tab.value("Minutes you got")
-      == if is_stopped and opened_for == origami { "3" } else { "" }
-
-    picked = each("Haiku", "Origami")
-    is_own_review = is_stopped and picked == "Origami"
-    pick(tab, picked)
-    answer(tab, "9", "Finished", "Worthwhile")
-    tab.click("Save review")
-    expect lead.send(Server.reviews.mine(Query {})).rows.map(it => it.title) == [picked]
-    expect tab.count(css(".timer")) == Int(not is_own_review)
-  })
-}
-
-// Returns a tab on the form for three timed minutes of Origami, with only Save left to press.
-fn ready_to_save(teacher: TestClient) -> BrowserTab {
-  tab = teacher.open_tab("/")
-  tab.click("Start Origami")
-  wait(150s)
-  tab.click("Finish")
-  tab.click(role(:radio, "Worthwhile"))
-  tab
-}
-
-test "a timer doesn't ask again for a review whose reply was lost" with scenarios, test_tabs {
-  play(() => {
-    (lead, _) = invited("lee", :lead)
-    _ = add_activity(lead, "Origami")
-    tab = ready_to_save(lead)
-    tab.set_network(:lost_reply(100))
-    tab.click("Save review")
-    tab.close()
-
-    later = lead.open_tab("/")
-    later.set_network(:ok)
-    wait(5s)
-    expect own_sessions(lead) == [good(3)]
-    expect later.count(css(".timer")) == 0 and later.is_enabled("Start Origami")
-  })
-}
-
-test "a timed session that's open in two tabs counts once" with scenarios, test_tabs {
-  play(() => {
-    (lead, _) = invited("lee", :lead)
-    _ = add_activity(lead, "Origami")
-    (tab, other) = (ready_to_save(lead), lead.open_tab("/"))
-    other.click("Review it")
-    other.click(role(:radio, "Not worthwhile"))
-    tab.click("Save review")
-    wait(1s)
-    other.click("Save review")
-    expect own_sessions(lead) == [good(3)]
-    expect other.is_visible("You've already reviewed this session. It's under My reviews.")
-  })
-}
-
-test "a teacher who does what the timer asks ends up with one review of it"
-    with scenarios, test_tabs {
-  set_time_limit(3m)
-  play(() => {
-    (lead, _) = invited("lee", :lead)
-    _ = add_activity(lead, "Origami")
-    first = ready_to_save(lead)
-    first.set_network(each(:lost_request(100), :lost_reply(100), :late_request(20s), :offline))
-    first.click("Save review")
-    if each(true, false) { first.close() } else { first.reload() }
-
-    tab = lead.open_tab("/")
-    tab.set_network(:ok)
-    tab.visit("/")
-    wait(15s)
-    if tab.is_visible("Review it") {
-      tab.click("Review it")
-      tab.click(role(:radio, "Worthwhile"))
-      tab.click("Save review")
-    }
-
-    wait(1m)
-    expect own_sessions(lead) == [good(3)] and tab.count(css(".timer")) == 0
-  })
-}
-
-test "a forgotten timer suggests no minutes, and can be discarded" with scenarios, test_tabs {
-  play(() => {
-    (lead, _) = invited("lee", :lead)
-    tab = lead.open_tab("/activities/{add_activity(lead, "Origami")}")
-    tab.click("Start Origami")
-    tab.close()
-    wait(5h)
-    later = lead.open_tab("/")
-    later.click("Finish")
-    expect later.value("Minutes you got") == ""
-    later.click("Discard the timer")
-    later.click("Discard")
-    expect later.count(css(".timer")) == 0 and own_sessions(lead).is_empty()
-  })
-}
-
-// ## On a shared device
-
-// Ann signs in on the ward's tablet, and times Origami for three minutes.
-fn tablet_with_timer(is_stopped: Bool) -> BrowserTab {
-  tablet = open_tab("/")
-  sign_in_by_form(tablet, "ann", "a-password")
-  tablet.click("Start Origami")
-  wait(150s)
-  if is_stopped { tablet.click("Cut short") }
-  expect tablet.count(css(".timer")) == 1
-  tablet
-}
-
-fn expect_no_timer(tab: BrowserTab, name: Str, activity_id: Str) {
-  expect tab.count(css(".timer")) == 0
-  tab.visit("/")
-  expect tab.has_text(css(".account-link"), name)
-  expect tab.count(css(".timer")) == 0 and tab.is_enabled("Start Origami")
-  tab.visit("/reviews/new?activity={activity_id}")
-  expect tab.value("Minutes you got") == "" and not tab.is_checked(role(:radio, "Interrupted"))
-}
-
-test "a timer goes at a sign-out, whoever signs in next" with scenarios, test_tabs {
-  set_time_limit(2m)
-  play(() => {
-    _ = (invited("ann"), invited("bo"))
-    id = add_activity(signed_in("admin"), "Origami")
-    tablet = tablet_with_timer(each(false, true))
-    other_tab = open_tab("/activities")
-    expect other_tab.count(css(".timer")) == 1
-    tablet.click("Your account")
-    tablet.click("Sign out")
-    expect tablet.count(css(".timer")) == 0 and other_tab.count(css(".timer")) == 0
-
-    next = each("ann", "bo")
-    sign_in_by_form(tablet, next, "a-password")
-    for tab in [tablet, other_tab] { expect_no_timer(tab, next, id) }
-  })
-}
-
-test "a timer goes at a sign-out that the server doesn't hear of" with scenarios, test_tabs {
-  play(() => {
-    _ = invited("ann")
-    id = add_activity(signed_in("admin"), "Origami")
-    tablet = tablet_with_timer(false)
-    tablet.click("Your account")
-    tablet.set_network(:offline)
-    tablet.click("Sign out")
-    wait(1m)
-    tablet.set_network(:ok)
-    tablet.visit("/")
-    sign_in_by_form(tablet, "ann", "a-password")
-    expect_no_timer(tablet, "ann", id)
-  })
-}
-
-test "if a session ends with no sign-out, only its own teacher gets the timer back"
-    with scenarios, test_tabs {
-  play(() => {
-    ((_, ann_id), _, admin) = (invited("ann"), invited("bo"), signed_in("admin"))
-    id = add_activity(admin, "Origami")
-    tablet = tablet_with_timer(true)
-    for is_disabled in [true, false] { admin.send(Server.people.set_disabled(ann_id, is_disabled)) }
-    wait(1m)
-    expect tablet.is_visible("Your session has ended.")
-
-    next = each("ann", "bo")
-    sign_in_by_form(tablet, next, "a-password")
-    if next == "ann" {
-      expect tablet.is_visible("Interrupted after 3 min") and tablet.value("Minutes you got") == "3"
-    } else {
-      expect_no_timer(tablet, next, id)
-    }
   })
 }

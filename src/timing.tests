@@ -1,11 +1,14 @@
 // Scenes of a teacher's round: timing sessions, answering them, and sending the answers.
-import test_tabs { BrowserTab, css }
-import server/scenarios { TestClient, wait }
+import calls { Edit, Seen }
+import test_tabs { BrowserTab, css, role }
+import extra/data_table { Query }
+import server/scenarios { TestClient, becomes_true, kill, start, wait }
 import ../share/activity { Details }
 import ./activities { add_activity, details_for }
+import ./finder { groups, out_of_date }
 import ./main { play }
 import ./people { invited }
-import ./reviews { good, review }
+import ./reviews { bad, fill_in, good, own_sessions, review }
 
 pub data Ward { ann: TestClient, lee: TestClient, haiku_id: Text, chess_id: Text }
 
@@ -24,6 +27,54 @@ pub fn read_steps(tab: BrowserTab) -> Text {
   tab.texts(css(".timer .steps p")).join(" / ")
 }
 
+pub fn time(tab: BrowserTab, title: Str, length: Duration, button: Str = "Finish") {
+  tab.click("Start {title}")
+  wait(length)
+  tab.click(button)
+}
+
+// Does these steps with the list open.
+pub fn on_list(tab: BrowserTab, steps: fn()) {
+  tab.click(css(".to-review"))
+  steps()
+  if tab.count(css(".sessions")) > 0 { tab.click("Close") }
+}
+
+// A part of the session at this place on the list, counting from 1.
+pub fn in_session(place: Int, selector: Str, text: Str? = none) -> Text {
+  css(".sessions > li:nth-child({place}) {selector}", text: text)
+}
+
+pub fn answer(tab: BrowserTab, place: Int, verdict: Str) {
+  on_list(tab, () => tab.click(in_session(place, "button", verdict)))
+}
+
+// A line for each session, after checking the count on the list's button.
+pub fn to_review(tab: BrowserTab) -> List<Text> {
+  var lines = List<Text>()
+  if tab.count(css(".to-review")) == 0 { return lines }
+  count = tab.texts(css(".to-review .count"))
+  on_list(tab, () => {
+    for place in 1..=tab.count(css(".sessions > li")) {
+      lines.push(tab.texts(in_session(place, ":is(h3, .summary > *, .state)")).join(", "))
+    }
+  })
+
+  expect count == ["{lines.size}"]
+  lines
+}
+
+pub fn is_cleared_within_a_minute(tab: BrowserTab) -> Bool {
+  becomes_true(1m, () => tab.count(css(".to-review")) == 0)
+}
+
+// Whatever the page says of its own accord, such as an error or a warning about unsaved work.
+pub fn complaints(tab: BrowserTab) -> List<Text> {
+  tab.texts(css("#notices, [role=alert]")).filter(it => not it.is_empty()) + tab.browser_messages()
+}
+
+// ## Timing
+
 test "a timer shows its own activity's steps and materials, with no network"
     with scenarios, test_tabs {
   play(() => {
@@ -35,5 +86,206 @@ test "a timer shows its own activity's steps and materials, with no network"
     )
     tab.click("Start {title}")
     expect read_steps(tab) == steps and tab.is_enabled("Cut short")
+  })
+}
+
+test "one timer runs at a time, outlasts a reload, and can be discarded" with scenarios, test_tabs {
+  play(() => {
+    Ward { ann, haiku_id, .. } = ward()
+    (tab, other) = (ann.open_tab("/activities/{haiku_id}"), ann.open_tab("/"))
+    tab.click("Start Haiku")
+    expect other.is_disabled("Start Chess")
+    wait(5m + 7s)
+    tab.reload()
+    expect tab.texts(css("[role=timer]")) == ["5:07"]
+
+    tab.click("Discard the timer")
+    tab.click("Discard")
+    expect other.is_enabled("Start Chess") and tab.count(css(".timer")) == 0
+    expect to_review(tab).is_empty() and own_sessions(ann).is_empty()
+  })
+}
+
+fn time_a_round(tab: BrowserTab) {
+  tab.click("Start Haiku")
+  expect read_steps(tab) == "Count the syllables. / A pencil"
+  wait(3m + 20s)
+  tab.click("Cut short")
+  expect tab.address() == "/" and tab.count(css(".timer")) == 0
+  time(tab, "Chess", 6m + 30s)
+  time(tab, "Haiku", 10m + 10s)
+}
+
+fn scores(tab: BrowserTab) -> List<Text> { tab.texts(css(".score small")) }
+
+// Case 1.
+test "a teacher times a round, and answers its sessions in any order" with scenarios, test_tabs {
+  set_time_limit(2m)
+  play(() => {
+    Ward { ann, .. } = ward()
+    tab = ann.open_tab("/")
+    time_a_round(tab)
+    round: List<Text> = [
+      "Haiku, 4 min, Interrupted",
+      "Chess, 7 min, Finished",
+      "Haiku, 11 min, Finished",
+    ]
+    expect to_review(tab) == round
+    on_list(tab, () => {
+      expect tab.texts(css(".sessions small"))
+        == ["9:03", "9:09", "9:20"].map(it => "Stopped Mar 1, 2027, {it} AM")
+    })
+
+    tab.reload()
+    expect to_review(tab) == round
+    for address in ["/activities", "/reviews", "/reviews/new", "/account"] {
+      other = ann.open_tab(address)
+      expect to_review(other) == round
+      other.close()
+    }
+
+    expect to_review(ann.open_tab("/", browser: "laptop")).is_empty()
+    colleague = invited("bo").0.open_tab("/")
+    expect groups(colleague) == "Haiku /  / Chess" and scores(colleague) == ["1 of 1 worthwhile"]
+
+    answer(tab, 3, "Worthwhile")
+    answer(tab, 1, "Not worthwhile")
+    answer(tab, 1, "Worthwhile")
+    wait(1s)
+    expect to_review(tab).is_empty()
+    expect own_sessions(ann) == [good(7), bad(4, :interrupted), good(11)]
+    expect groups(tab) == "Chess, Haiku /  / "
+    expect scores(tab) == ["1 of 1 worthwhile", "1 of 2 worthwhile"]
+    tab.type("Minutes available", "11")
+    expect scores(tab) == ["1 of 1 worthwhile", "2 of 3 worthwhile"]
+  })
+}
+
+test "however the ordinary form is reached, it leaves a timed session alone"
+    with scenarios, test_tabs {
+  set_time_limit(3m)
+  play(() => {
+    Ward { ann, haiku_id, chess_id, .. } = ward()
+    tab = ann.open_tab("/")
+    tab.click("Start Chess")
+    wait(30s)
+    is_stopped = each(true, false)
+    if is_stopped { tab.click("Cut short") }
+    tab.visit("/reviews/new?activity={each("", haiku_id, chess_id)}")
+    expect tab.value("Minutes you got") == "" and not tab.is_checked(role(:radio, "Interrupted"))
+
+    picked = each("Haiku", "Chess")
+    tab.type("Activity", picked)
+    tab.click(role(:option, picked))
+    fill_in(tab, "9", "Finished", "Worthwhile")
+    tab.click("Save review")
+    expect ann.send(Server.reviews.mine(Query {})).rows.map(it => it.title) == [picked]
+    if not is_stopped { tab.click("Cut short") }
+    expect to_review(tab) == ["Chess, 1 min, Interrupted"]
+  })
+}
+
+// ## Sending
+
+// Case 2.
+test "a round with no network is saved when the app is next opened" with scenarios, test_tabs {
+  set_time_limit(2m)
+  play(() => {
+    Ward { ann, .. } = ward()
+    tab = ann.open_tab("/")
+    tab.set_network(:offline)
+    tab.click("Haiku")
+    wait(5s)
+    tab.back()
+    expect out_of_date(tab) == ["This ranking is for 10 minutes, and may be out of date."]
+    expect groups(tab) == "Haiku /  / Chess"
+
+    time_a_round(tab)
+    answer(tab, 3, "Worthwhile")
+    answer(tab, 1, "Not worthwhile")
+    answer(tab, 2, "Worthwhile")
+    expect to_review(tab) == [
+      "Haiku, 4 min, Interrupted, Not worthwhile, Waiting to send",
+      "Chess, 7 min, Finished, Worthwhile, Waiting to send",
+      "Haiku, 11 min, Finished, Worthwhile, Waiting to send",
+    ]
+    on_list(tab, () => { expect tab.count(css(".sessions :is(button, input)")) == 0 })
+    tab.close()
+
+    wait(1h)
+    later = ann.open_tab("/reviews")
+    later.set_network(:ok)
+    expect becomes_true(1m, () => own_sessions(ann) == [good(11), good(7), bad(4, :interrupted)])
+    wait(1s)
+    expect later.texts(css("tbody td:nth-child(5)")) == List.filled(3, "Mar 1, 2027, 10:20 AM")
+    expect to_review(later).is_empty() and complaints(later).is_empty()
+  })
+}
+
+// Case 3.
+test "an answer whose reply was lost undoes no later edit or deletion" with scenarios, test_tabs {
+  play(() => {
+    Ward { ann, .. } = ward()
+    phone = ann.open_tab("/")
+    time(phone, "Haiku", 30s)
+    phone.set_network(:lost_reply(1))
+    answer(phone, 1, "Worthwhile")
+    phone.set_network(:offline)
+    wait(1m)
+    expect to_review(phone) == ["Haiku, 1 min, Finished, Worthwhile, Waiting to send"]
+
+    saved = copy ann.send(Server.reviews.mine(Query {})).rows[0].review
+    is_deleted = each(true, false)
+    if is_deleted {
+      ann.send(Server.reviews.delete(Seen.of(saved)))
+    } else {
+      _ = ann.send(Server.reviews.update(saved.id, Edit.of(good(1), bad(1))))
+    }
+
+    kill()
+    start([])
+    phone.set_network(:ok)
+    expect is_cleared_within_a_minute(phone)
+    wait(5s)
+    expect complaints(phone).is_empty()
+    expect own_sessions(ann) == if is_deleted { [] } else { [bad(1)] }
+  })
+}
+
+test "an answer is saved once, whatever becomes of its request or its tab"
+    with scenarios, test_tabs {
+  set_time_limit(3m)
+  play(() => {
+    Ward { ann, .. } = ward()
+    var tab = ann.open_tab("/")
+    time(tab, "Chess", 30s)
+    tab.set_network(each(:lost_request(100), :lost_reply(100), :late_request(25s), :offline))
+    answer(tab, 1, "Worthwhile")
+    match each("stays", "reloads", "closes") {
+      "stays" => wait(1m)
+      "reloads" => tab.reload()
+      else => {
+        tab.close()
+        tab = ann.open_tab("/")
+      }
+    }
+
+    tab.set_network(:ok)
+    wait(1m)
+    expect own_sessions(ann) == [good(1)] and to_review(tab).is_empty()
+    expect complaints(tab).is_empty()
+  })
+}
+
+test "an answer waits for a server that's down" with scenarios, test_tabs {
+  play(() => {
+    Ward { ann, .. } = ward()
+    tab = ann.open_tab("/")
+    time(tab, "Chess", 30s)
+    kill()
+    answer(tab, 1, "Worthwhile")
+    wait(5m)
+    start([])
+    expect is_cleared_within_a_minute(tab) and own_sessions(ann) == [good(1)]
   })
 }

@@ -21,8 +21,7 @@ var last_found: Suggestions? = none
 view FindScreen(edit minutes: Minutes = 10) at "/" in Shell {
   live latest = Server.finder.suggest(@minutes)
   var is_late = false
-  live is_behind =
-    @is_late or not tab.online or notices.all.any(it => it.kind is :out_of_date)
+  live is_behind = @is_late or not tab.online or notices.all.any(it => it.kind is :out_of_date)
 
   task remember {
     restart on @latest
@@ -64,7 +63,9 @@ view NoActivities() {
       "There are no activities to choose from yet."
       if @is_lead == false { " Your lead teacher can add some." }
     </p>
-    if @is_lead == true { <a class="button primary" href="/activities/new">"Add an activity"</a> }
+    if @is_lead == true {
+      <a class="button primary" href="/activities/new">"Add an activity"</a>
+    }
   </div>
 }
 

@@ -8,6 +8,7 @@ import ../../src/account
 import ../../src/activities
 import ./sign_in { SignInAgain }
 import ./timer { TimerBar }
+import ./to_review { ToReviewButton, ToReviewSheet }
 
 // Goes around every screen.
 pub view Layout(children: view()) {
@@ -26,6 +27,7 @@ pub view Lobby(children: view()) in Layout { <main class="flow narrow">children(
 
 // Goes around the screens of someone who is signed in.
 pub view Shell(children: view()) in Layout {
+  live my_id = await Server.account.my_id()
   live name = await Server.account.my_name()
   live is_lead = await Server.account.is_lead()
   live known = await Server.activities.all()
@@ -52,6 +54,7 @@ pub view Shell(children: view()) in Layout {
             <Icon name={icons.users}/>"People"
           </a>
         }
+        <ToReviewButton/>
       </nav>
       <a class="row account-link" href="/account" aria-label="Your account">
         <span class="wide-only">{@name}</span>
@@ -63,6 +66,7 @@ pub view Shell(children: view()) in Layout {
       children()
     </main>
   </div>
+  <ToReviewSheet author_id={@my_id} activities={@known}/>
   <dialog.ConfirmDialog/>
   <toasts.ToastList/>
 }

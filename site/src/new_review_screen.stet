@@ -1,4 +1,4 @@
-// Where a teacher reviews a session.
+// Where a teacher reviews a session that wasn't timed.
 import editing { Draft }
 import icons { Icon }
 import router
@@ -9,34 +9,16 @@ import ../../share/session { Session }
 import ../../src/activities { Listed }
 import ./layout { Shell }
 import ./session_fields { SessionFields }
-import ./timer
 import ../../src/reviews
 
 view NewReviewScreen(activity: Text = "") at "/reviews/new" in Shell {
   live listed = await Server.activities.list()
-  live timed = timer.stopped_for(activity)
-  var last_timed: (Text, timer.Stopped)? = none
-  var draft = Draft<Session>.blank().preset((edit new) => {
-    stopped = @timed else return
-    new.ending.set(stopped.ending)
-    if stopped.minutes is some(minutes) { new.minutes.set(minutes) }
-  })
+  var draft = Draft<Session>.blank()
 
-  // The form is still for that session if another tab reviews it, which clears the timer.
-  task remember_timer {
-    restart on @timed
-
-    if @timed is some(stopped) { @last_timed = (activity, stopped) }
-  }
-
-  // The teacher may have picked another activity than the one in the address.
   action save(activity_id: Text, session: Session) {
     skip if running
 
-    var stopped = timer.stopped_for(activity_id)
-    if stopped is none and @last_timed is some((id, last)) and id == activity_id { stopped = last }
-    _ = await Server.reviews.add(activity_id, session, stopped?.id)
-    if stopped is some(reviewed) { timer.clear_reviewed(reviewed) }
+    _ = await Server.reviews.add(activity_id, session)
     toasts.show("Your review has been saved.", kind: :success)
     router.replace("/reviews")
   }

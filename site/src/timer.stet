@@ -1,44 +1,39 @@
 // Times a session, so that a teacher who is hurried out of a room needn't guess the minutes. The
-// timer is kept on the device until its review is saved, so it needs no network and outlasts a
-// reload. The server only hears of its id.
+// timer is kept on the device, so it needs no network and outlasts a reload.
 import icons { Icon }
 import json { Json }
-import router
 import storage
 import widgets/dialog
 import ../../share/activity { Details }
 import ../../share/session { Ending, Minutes, TimerId, minutes_for, timer_id_count }
 import ../../src/activities { Activity }
-import ../../src/reviews
 import ./instructions { Instructions }
+import ./waiting { Timed }
 
-// `minutes` is none if the timer was left running for longer than a session can be, and `id` is
-// none if an earlier release stopped it.
-pub data Stopped { minutes: Minutes?, ending: Ending, id: TimerId? = none }
+// `minutes` is none if the timer was left running for longer than a session can be. `id` and `at`
+// may be none if an earlier release stopped it.
+data Stopped { minutes: Minutes?, ending: Ending, id: TimerId? = none, at: Moment? = none }
 
-data Timer { activity_id: Text, title: Text, started_at: Moment, stopped: Stopped? = none }
+// The id is drawn at the start, so that it's one session even if two tabs stop it. An earlier
+// release drew none until the stop.
+data Timer {
+  activity_id: Text,
+  title: Text,
+  started_at: Moment,
+  stopped: Stopped? = none,
+  id: TimerId? = none,
+}
 
 Timer is Json
 
 live timer = storage.slot<Timer?>("timer", none)
+live running = if @timer.value?.stopped is none { copy @timer.value } else { none }
 
-// Returns how the timed session ended, if it was of this activity and is waiting for its review.
-pub fn stopped_for(activity_id: Str) -> Stopped? {
-  current = try @timer.value
-  if current.activity_id == activity_id { current.stopped } else { none }
-}
-
-// By the time that a review has been saved, the next session's timer may be running.
-pub fn clear_reviewed(stopped: Stopped) {
-  if @timer.value?.stopped == stopped { @timer.set(none) }
-}
-
-// There's one timer, so this is disabled until the last session has been reviewed or discarded.
 pub view StartButton(activity_id: Str, title: Str, ...button) {
   <button
     aria-label="Start {title}"
-    disabled={@timer.value is not none}
-    on.click={@timer.set(Timer { activity_id, title, started_at: Clock.now() })}
+    disabled={@running is not none}
+    on.click={start(activity_id, title)}
     ...
   >
     <Icon name={icons.timer}/>
@@ -47,23 +42,18 @@ pub view StartButton(activity_id: Str, title: Str, ...button) {
 }
 
 pub view TimerBar(activities: [Activity]) {
-  current = @timer.value else return
+  current = @running else return
   details = activities.first_where(it => it.id == current.activity_id)?.details
 
   <aside class="timer" aria-label="Timer">
-    <a class="title" href="/activities/{current.activity_id}">{details?.title else current.title}</a>
+    <a class="title" href="/activities/{current.activity_id}">
+      {details?.title else current.title}
+    </a>
     <Steps key={current.started_at} details={details}/>
     <button class="ghost icon discard" aria-label="Discard the timer" on.click={discard()}>
       <Icon name={icons.x}/>
     </button>
-    if current.stopped is some(stopped) {
-      <Waiting activity_id={current.activity_id} stopped={stopped}/>
-      if stopped.id is some(id) {
-        <ClearOnceReviewed key={id} id={id} stopped={stopped}/>
-      }
-    } else {
-      <Running started_at={current.started_at}/>
-    }
+    <Running started_at={current.started_at}/>
   </aside>
 }
 
@@ -103,41 +93,71 @@ view Running(started_at: Moment) {
   </div>
 }
 
-view Waiting(activity_id: Str, stopped: Stopped) {
-  <span class="clock">
-    {stopped.ending.label}
-    if stopped.minutes is some(minutes) { " after {minutes} min" }
-  </span>
-  if router.segments() != ["reviews", "new"] {
-    <div class="row">
-      <a class="button" href="/reviews/new?activity={activity_id}">"Review it"</a>
-    </div>
-  }
+// This tab may not have heard yet that another has started a timer, or stopped one.
+fn start(activity_id: Str, title: Str) {
+  @timer.read_again()
+  if @running is not none { return }
+  list_if_stopped()
+  @timer.set(Timer {
+    activity_id,
+    title,
+    started_at: Clock.now(),
+    id: Random.below(timer_id_count),
+  })
 }
 
-// The tab that saved the review may have been closed before its reply came.
-view ClearOnceReviewed(id: TimerId, stopped: Stopped) {
-  live is_reviewed = Server.reviews.is_reviewed(id)
-
-  task clear {
-    run while @is_reviewed == true
-
-    clear_reviewed(stopped)
-  }
-}
-
-action stop(ending: Ending) {
-  current = copy (@timer.value else return)
-  minutes = minutes_for((Clock.now() - current.started_at).ms())
-  stopped = Stopped { minutes, ending, id: Random.below(timer_id_count) }
-  @timer.set(Timer { ..current, stopped })
-  router.push("/reviews/new?activity={current.activity_id}")
+fn stop(ending: Ending) {
+  current = still_running(@running else return) else return
+  now = Clock.now()
+  minutes = minutes_for((now - current.started_at).ms())
+  @timer.set(Timer { ..current, stopped: Stopped { minutes, ending, id: current.id, at: now } })
 }
 
 action discard() {
   skip if running
 
+  shown = copy (@running else return)
   if await dialog.confirm("Discard this timer without a review?", accept: "Discard") {
-    @timer.set(none)
+    if still_running(shown) is not none { @timer.set(none) }
   }
+}
+
+// Returns none if another tab has stopped it, and so may have started the next.
+fn still_running(take shown: Timer) -> Timer? {
+  @timer.read_again()
+  if @running == shown { shown } else { none }
+}
+
+task move_to_list {
+  run while @timer.value?.stopped is not none and not waiting.is_loading
+  restart on @timer.value
+
+  @timer.read_again()
+  list_if_stopped()
+}
+
+// A stopped timer stays until the list has it on disk, so closing the tab at once loses nothing.
+task clear_once_listed {
+  run while @timer.value?.stopped?.id is some(id) and waiting.is_on_disk(id)
+
+  @timer.change(it => if it?.stopped?.id == id { it = none })
+}
+
+fn list_if_stopped() {
+  current = copy (@timer.value else return)
+  stopped = current.stopped else return
+  id = stopped.id else Random.below(timer_id_count)
+  if stopped.id is none {
+    @timer.set(Timer { ..current, stopped: Stopped { ..stopped, id } })
+  }
+
+  waiting.add(Timed {
+    id,
+    activity_id: current.activity_id,
+    title: current.title,
+    started_at: current.started_at,
+    stopped_at: stopped.at,
+    minutes: stopped.minutes,
+    ending: stopped.ending,
+  })
 }

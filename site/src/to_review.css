@@ -1,0 +1,39 @@
+/* The button sits among the nav's links, which on a phone are under the thumb. */
+.to-review {
+  position: relative;
+  display: flex;
+  align-items: center;
+  gap: 0.5rem;
+  padding: 0.375rem 0.75rem;
+  color: var(--primary-text);
+  font-weight: 600;
+  white-space: nowrap;
+}
+.count {
+  min-width: 1.25rem;
+  padding-inline: 0.3125rem;
+  border-radius: 1rem;
+  background: var(--primary);
+  color: var(--primary-foreground);
+  font-size: 0.8125rem;
+  line-height: 1.25rem;
+  text-align: center;
+}
+
+/* Only the sessions scroll, so Close stays at the bottom. */
+.sheet { width: 100%; max-width: 36rem; max-height: 85dvh; margin-inline: auto; padding: 1rem; overflow: hidden }
+.sheet[open] { display: flex; flex-direction: column; gap: 0.5rem }
+.sheet > * { margin-block: 0 }
+.sessions { margin: 0 -1rem; padding: 0 1rem; overflow-y: auto; overscroll-behavior: contain; list-style: none }
+.sessions > li { display: grid; gap: 0.5rem; margin: 0; padding-block: 0.875rem; border-top: 1px solid var(--border) }
+hgroup, h3, p { margin: 0 }
+h3 { overflow-wrap: anywhere }
+.answers { gap: 0.5rem }
+.answers button { height: 3.25rem; padding-inline: 0.25rem }
+.close { flex: none; height: 2.75rem }
+
+@media (max-width: 48rem) {
+  .to-review { flex: 1; flex-direction: column; justify-content: center; gap: 0.125rem; padding: 0; font-size: 0.6875rem }
+  .to-review :global(svg) { width: 1.375rem; height: 1.375rem }
+  .count { position: absolute; top: 0.125rem; inset-inline-start: calc(50% + 0.375rem) }
+}

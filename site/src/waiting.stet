@@ -1,0 +1,100 @@
+// The timed sessions that wait on this device to be answered and saved. Stet keeps each account's
+// records apart, and erases them at a sign-out or when a colleague signs in.
+import json { Json }
+import page
+import storage
+import tab
+import ../../share/session { Delivery, Ending, Minutes, Session, TimerId, Verdict }
+
+// It says whose it is, since a colleague may have signed in here by the time that it's sent.
+pub data Answer { author_id: Text, session: Session }
+
+// `minutes` is none while the teacher has still to give them.
+pub data Timed {
+  key id: TimerId,
+  activity_id: Text,
+  title: Text,
+  started_at: Moment,
+  stopped_at: Moment?,
+  minutes: Minutes?,
+  ending: Ending,
+  answer: Answer? = none,
+}
+
+Timed is Json
+
+// An answer has a key of its own, so that a tab which hasn't heard of it yet can't undo it by
+// correcting or discarding the session.
+live records = storage.records<Timed>("to-review")
+
+fn unanswered_key(id: TimerId) -> Text { "{id}" }
+fn answered_key(id: TimerId) -> Text { "{id}-answered" }
+
+// Oldest first.
+pub live sessions = @records.all.values()
+  .filter(it => it.answer is not none or not @records.all.has(answered_key(it.id)))
+  .sorted_by(it => (it.started_at, it.id))
+
+pub live is_loading = @records.is_loading
+
+pub fn is_on_disk(id: TimerId) -> Bool { @records.is_saved and has(id) }
+
+fn has(id: TimerId) -> Bool { @sessions.any(it => it.id == id) }
+
+// Another tab may have added it already.
+pub fn add(timed: Timed) {
+  if not has(timed.id) { @records.set(unanswered_key(timed.id), timed) }
+}
+
+fn unanswered(id: TimerId) -> Timed? {
+  @sessions.first_where(it => it.id == id and it.answer is none)
+}
+
+pub fn answer(id: TimerId, author_id: Str, verdict: Verdict) {
+  timed = unanswered(id) else return
+  session = Session { minutes: timed.minutes else return, ending: timed.ending, verdict }
+  @records.set(answered_key(id), Timed { ..timed, answer: Answer { author_id, session } })
+  @records.remove(unanswered_key(id))
+}
+
+fn forget(id: TimerId) {
+  @records.remove(answered_key(id))
+  @records.remove(unanswered_key(id))
+}
+
+// ## Sending
+
+// This is `reviews.add_timed`. If it were called through `Server`, a lost reply or a closed tab
+// would have the page warn that a change wasn't saved, though the answer is safe on the device.
+port Reviews at "/_calls/reviews" {
+  add_timed(
+    header idempotency_key: Str,
+    author_id: Str,
+    activity_id: Str,
+    session: Session,
+    timer_id: TimerId,
+  ) within 20s -> Delivery at "POST /add_timed"
+}
+
+live oldest_unsent = @sessions.first_where(it => it.answer is not none)
+
+// Any tab may send an answer, any number of times, since the server saves only the first.
+task send_oldest {
+  run while @oldest_unsent is some(timed)
+    and timed.answer is some(given)
+    and not Server.session_ended
+  restart on tab.online
+
+  loop {
+    key = page.uuid()  // Each try is a new call. It's the timer's id that makes it a repeat.
+    delivery = await Reviews.add_timed(
+      key, given.author_id, timed.activity_id, given.session, timed.id,
+    ) catch _ {
+      await sleep(5s)
+      continue
+    }
+
+    if delivery is :saved { forget(timed.id) }
+    return
+  }
+}
