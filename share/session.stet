@@ -5,6 +5,8 @@ pub const max_minutes = 240
 
 pub type Minutes = Int where 1 <= it <= max_minutes, "Enter whole minutes, from 1 to 240."
 
+pub fn read_minutes(text: Str) -> Minutes? { Minutes.of(try text.trim().to_int()) }
+
 // These two aren't Bools, so that a form starts with neither answer chosen.
 pub table Ending | label: Str {
   finished       | "Finished"

@@ -1,6 +1,6 @@
 // Scenes of a teacher's round: timing sessions, answering them, and sending the answers.
 import calls { Edit, Seen }
-import test_tabs { BrowserTab, css, role }
+import test_tabs { BrowserTab, TestFile, css, role }
 import extra/data_table { Query }
 import server/scenarios { TestClient, becomes_true, kill, start, wait }
 import ../share/activity { Details }
@@ -56,7 +56,10 @@ pub fn to_review(tab: BrowserTab) -> List<Text> {
   count = tab.texts(css(".to-review .count"))
   on_list(tab, () => {
     for place in 1..=tab.count(css(".sessions > li")) {
-      lines.push(tab.texts(in_session(place, ":is(h3, .summary > *, .state)")).join(", "))
+      var parts = tab.texts(in_session(place, ":is(h3, [aria-pressed=true], .summary > *, .state)"))
+      minutes = in_session(place, "input")
+      if tab.count(minutes) > 0 { parts.insert(1, "{tab.value(minutes)} min") }
+      lines.push(parts.join(", "))
     }
   })
 
@@ -182,6 +185,164 @@ test "however the ordinary form is reached, it leaves a timed session alone"
     expect ann.send(Server.reviews.mine(Query {})).rows.map(it => it.title) == [picked]
     if not is_stopped { tab.click("Cut short") }
     expect to_review(tab) == ["Chess, 1 min, Interrupted"]
+  })
+}
+
+// ## Correcting and discarding
+
+// Case 5.
+test "a session of over 240 minutes needs its minutes, and its ending can be corrected"
+    with scenarios, test_tabs {
+  play(() => {
+    Ward { ann, haiku_id, .. } = ward()
+    first = ann.open_tab("/")
+    first.click("Start Haiku")
+    first.close()
+    wait(240m + 30s)
+    tab = ann.open_tab("/")
+    tab.click("Finish")
+    expect to_review(tab) == ["Haiku,  min, Finished"]
+    on_list(tab, () => {
+      for typed in ["0", "241", "2.5", ""] {
+        tab.type("Minutes", typed)
+        expect tab.value("Minutes") == typed
+        expect tab.is_disabled("Worthwhile") and tab.is_disabled("Not worthwhile")
+        expect tab.is_visible("Enter whole minutes, from 1 to 240, before you answer.")
+      }
+    })
+
+    tab.visit("/reviews/new?activity={haiku_id}")
+    fill_in(tab, "8", "Finished", "Worthwhile")
+    tab.click("Save review")
+    other = ann.open_tab("/")
+    other.click("To review: 1")
+    on_list(tab, () => {
+      tab.type("Minutes", "25")
+      tab.click("Interrupted")
+    })
+
+    expect other.value("Minutes") == "25"
+    tab.reload()
+    expect to_review(tab) == ["Haiku, 25 min, Interrupted"]
+    answer(tab, 1, "Worthwhile")
+    expect own_sessions(ann) == [good(25, :interrupted), good(8)]
+  })
+}
+
+test "a session is discarded only after confirming, and no other goes" with scenarios, test_tabs {
+  play(() => {
+    Ward { ann, .. } = ward()
+    tab = ann.open_tab("/")
+    for length in [30s, 90s] { time(tab, "Haiku", length) }
+    for choice in ["Cancel", "Discard"] {
+      expect to_review(tab).size == 2
+      on_list(tab, () => {
+        tab.click(in_session(1, "button.icon"))
+        tab.click(choice)
+      })
+    }
+
+    tab.reload()
+    expect to_review(tab) == ["Haiku, 2 min, Finished"] and own_sessions(ann).is_empty()
+  })
+}
+
+// ## In two tabs
+
+// Has the tab hold the session as it was before it was answered, as one does that's a moment
+// behind.
+fn put_back(tab: BrowserTab, id: Int, record: TestFile) {
+  tab.store_file("to-review/{id}", record.body)
+}
+
+fn running_id(tab: BrowserTab) -> Int {
+  stored = tab.stored(:local, "timer") else panic("a timer is running")
+  (stored.cut_text(`"id":`).1 else "").cut('}').0.to_int() else panic("it has an id")
+}
+
+// Case 4.
+test "two tabs that give different answers at once save one, and show no error"
+    with scenarios, test_tabs {
+  play(() => {
+    Ward { ann, .. } = ward()
+    (tab, other) = (ann.open_tab("/"), ann.open_tab("/"))
+    tab.click("Start Chess")
+    id = running_id(tab)
+    wait(30s)
+    tab.click("Finish")
+    unanswered = tab.stored_file("to-review/{id}") else panic("it's on the list")
+
+    // The first answer is held on its way, or has already been saved.
+    is_held = each(true, false)
+    if is_held { tab.set_network(:late_request(3s)) }
+    answer(tab, 1, "Worthwhile")
+    other.store_file("to-review/{id}-answered", none)
+    put_back(other, id, unanswered)
+    answer(other, 1, "Not worthwhile")
+
+    wait(10s)
+    expect own_sessions(ann) is [saved] and (saved == good(1) or (is_held and saved == bad(1)))
+    for each_tab in [tab, other] {
+      expect to_review(each_tab).is_empty() and complaints(each_tab).is_empty()
+    }
+  })
+}
+
+test "a tab that's behind can't discard or correct an answer" with scenarios, test_tabs {
+  play(() => {
+    Ward { ann, .. } = ward()
+    (tab, other) = (ann.open_tab("/"), ann.open_tab("/"))
+    tab.set_network(:offline)
+    tab.click("Start Chess")
+    id = running_id(tab)
+    wait(30s)
+    tab.click("Finish")
+    unanswered = tab.stored_file("to-review/{id}") else panic("it's on the list")
+    other.click("To review: 1")
+    other.click("Discard Chess")
+    answer(tab, 1, "Worthwhile")
+    if each(true, false) { other.click("Discard") } else { put_back(tab, id, unanswered) }
+    expect to_review(tab) == ["Chess, 1 min, Finished, Worthwhile, Waiting to send"]
+
+    tab.set_network(:ok)
+    expect is_cleared_within_a_minute(tab) and own_sessions(ann) == [good(1)]
+  })
+}
+
+test "a timer that's stopped twice is one session" with scenarios, test_tabs {
+  play(() => {
+    Ward { ann, .. } = ward()
+    tab = ann.open_tab("/")
+    tab.click("Start Chess")
+    running = tab.stored(:local, "timer")
+    wait(30s)
+    tab.click("Cut short")
+    is_saved = each(false, true)
+    if is_saved { answer(tab, 1, "Worthwhile") }
+
+    // A browser that's killed may forget that it was stopped.
+    tab.store(:local, "timer", running)
+    wait(1m)
+    tab.click("Finish")
+    if not is_saved { expect to_review(tab) == ["Chess, 1 min, Interrupted"] }
+    answer(tab, 1, "Worthwhile")
+    expect to_review(tab).is_empty() and own_sessions(ann) == [good(1, :interrupted)]
+  })
+}
+
+test "a tab that hasn't heard of the next timer can't stop, discard or replace it"
+    with scenarios, test_tabs {
+  play(() => {
+    tab = ward().ann.open_tab("/")
+    tab.click("Start Chess")
+    next = tab.stored(:local, "timer")
+    tab.store(:local, "timer", none)
+    button = each("Start Haiku", "Finish", "Discard")
+    if button != "Start Haiku" { tab.click("Start Haiku") }
+    if button == "Discard" { tab.click("Discard the timer") }
+    tab.store(:local, "timer", next, is_heard: false)
+    tab.click(button)
+    expect tab.texts(css(".timer .title")) == ["Chess"] and to_review(tab).is_empty()
   })
 }
 

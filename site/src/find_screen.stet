@@ -2,7 +2,7 @@
 import notices
 import tab
 import ../../share/activity { Ages, Subject }
-import ../../share/session { Minutes, max_minutes }
+import ../../share/session { Minutes, max_minutes, read_minutes }
 import ../../src/account
 import ../../src/finder { Suggestion, Suggestions }
 import ./layout { Shell }
@@ -114,8 +114,6 @@ view TimePicker(edit minutes: Minutes) {
     }
   </div>
 }
-
-fn read_minutes(text: Str) -> Minutes? { Minutes.of(try text.to_int()) }
 
 view Filters() {
   <div class="pair">

@@ -28,6 +28,13 @@
 .sessions > li { display: grid; gap: 0.5rem; margin: 0; padding-block: 0.875rem; border-top: 1px solid var(--border) }
 hgroup, h3, p { margin: 0 }
 h3 { overflow-wrap: anywhere }
+.heading, .corrections { display: flex; align-items: center; gap: 0.5rem }
+.heading hgroup { flex: 1; min-width: 0 }
+.heading button { width: 2.75rem; height: 2.75rem }
+.corrections input { flex: none; width: 4rem; height: 2.75rem; font-weight: 600; text-align: center }
+.segmented { flex: 1; flex-wrap: nowrap; margin-inline-start: 0.5rem }
+.segmented button { flex: 1; height: 2.75rem; padding-inline: 0.25rem }
+.answers button:enabled { background: var(--primary); color: var(--primary-foreground) }
 .answers { gap: 0.5rem }
 .answers button { height: 3.25rem; padding-inline: 0.25rem }
 .close { flex: none; height: 2.75rem }

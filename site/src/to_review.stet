@@ -2,7 +2,7 @@
 import icons { Icon }
 import locale
 import widgets/dialog
-import ../../share/session { Verdict }
+import ../../share/session { Ending, Minutes, Session, Verdict, max_minutes, read_minutes }
 import ../../src/activities { Activity }
 import ./tags { VerdictBadge }
 import ./waiting { Timed }
@@ -46,35 +46,96 @@ pub view ToReviewSheet(author_id: Str, activities: [Activity]) {
 }
 
 view Row(timed: Timed, title: Str, on.answer: Verdict) {
+  action discard() {
+    skip if running
+
+    if await dialog.confirm(
+      "Discard this session of {title} without a review?",
+      accept: "Discard",
+      is_destructive: true,
+    ) {
+      waiting.discard(timed.id)
+    }
+  }
+
   <li>
-    <hgroup>
-      <h3>{title}</h3>
-      <small class="muted">
-        if timed.stopped_at is some(time) {
-          "Stopped {locale.date_time(time)}"
-        } else {
-          "Started {locale.date_time(timed.started_at)}"
-        }
-      </small>
-    </hgroup>
-    <p class="row summary">
-      <span>
-        if timed.minutes is some(minutes) { "{minutes} min, " }
-        {timed.ending.label}
-      </span>
-      if timed.answer is some(given) { <VerdictBadge verdict={given.session.verdict}/> }
-    </p>
-    if timed.answer is none {
-      <div class="pair answers">
-        for verdict in Verdict.all {
-          <button disabled={timed.minutes is none} on.click={on.answer(verdict)}>
-            <Icon name={if verdict is :worthwhile { icons.thumbs_up } else { icons.thumbs_down }}/>
-            {verdict.label}
-          </button>
-        }
-      </div>
+    <div class="heading">
+      <hgroup>
+        <h3>{title}</h3>
+        <small class="muted">
+          if timed.stopped_at is some(time) {
+            "Stopped {locale.date_time(time)}"
+          } else {
+            "Started {locale.date_time(timed.started_at)}"
+          }
+        </small>
+      </hgroup>
+      if timed.answer is none {
+        <button class="ghost icon" aria-label="Discard {title}" on.click={discard()}>
+          <Icon name={icons.trash}/>
+        </button>
+      }
+    </div>
+    if timed.answer is some(given) {
+      <Answered session={given.session}/>
     } else {
-      <p class="muted state" role="status"><Icon name={icons.clock}/>" Waiting to send"</p>
+      <Questions key={timed.id} timed={timed} on.answer={on.answer(value)}/>
     }
   </li>
 }
+
+view Answered(session: Session) {
+  <p class="row summary">
+    <span>"{session.minutes} min, {session.ending.label}"</span>
+    <VerdictBadge verdict={session.verdict}/>
+  </p>
+  <p class="muted state" role="status"><Icon name={icons.clock}/>" Waiting to send"</p>
+}
+
+view Questions(timed: Timed, on.answer: Verdict) {
+  var typed = as_typed(timed.minutes)
+
+  // Another tab can change the minutes too.
+  task show_minutes {
+    restart on timed.minutes
+
+    if read_minutes(@typed) != timed.minutes { @typed = as_typed(timed.minutes) }
+  }
+
+  <div class="corrections">
+    <input
+      inputmode="numeric"
+      autocomplete="off"
+      aria-label="Minutes"
+      aria-invalid={timed.minutes is none}
+      value={edit @typed}
+      on.input={waiting.set_minutes(timed.id, read_minutes(value))}
+    />
+    <span>"min"</span>
+    <div class="segmented" role="group" aria-label="Ending">
+      for ending in [Ending.interrupted, Ending.finished] {
+        <button
+          aria-pressed={ending == timed.ending}
+          on.click={waiting.set_ending(timed.id, ending)}
+        >
+          {ending.label}
+        </button>
+      }
+    </div>
+  </div>
+  if timed.minutes is none {
+    <small class="field-error" role="status">
+      "Enter whole minutes, from 1 to {max_minutes}, before you answer."
+    </small>
+  }
+  <div class="pair answers">
+    for verdict in Verdict.all {
+      <button disabled={timed.minutes is none} on.click={on.answer(verdict)}>
+        <Icon name={if verdict is :worthwhile { icons.thumbs_up } else { icons.thumbs_down }}/>
+        {verdict.label}
+      </button>
+    }
+  </div>
+}
+
+fn as_typed(minutes: Minutes?) -> Text { minutes.map(it => "{it}") else "" }

@@ -50,6 +50,17 @@ fn unanswered(id: TimerId) -> Timed? {
   @sessions.first_where(it => it.id == id and it.answer is none)
 }
 
+pub fn set_minutes(id: TimerId, minutes: Minutes?) {
+  @records.set(unanswered_key(id), Timed { ..(unanswered(id) else return), minutes })
+}
+
+pub fn set_ending(id: TimerId, ending: Ending) {
+  @records.set(unanswered_key(id), Timed { ..(unanswered(id) else return), ending })
+}
+
+// This leaves an answer that another tab has just given.
+pub fn discard(id: TimerId) { @records.remove(unanswered_key(id)) }
+
 pub fn answer(id: TimerId, author_id: Str, verdict: Verdict) {
   timed = unanswered(id) else return
   session = Session { minutes: timed.minutes else return, ending: timed.ending, verdict }
