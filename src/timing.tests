@@ -450,3 +450,84 @@ test "an answer waits for a server that's down" with scenarios, test_tabs {
     expect is_cleared_within_a_minute(tab) and own_sessions(ann) == [good(1)]
   })
 }
+
+// ## When the list of activities changes
+
+fn delete_activity(lead: TestClient, id: Str) {
+  lead.send(Server.activities.delete(Seen.of(lead.send(Server.activities.one(id)))))
+}
+
+const deleted = "This activity has been deleted, so the session can only be discarded."
+
+fn discard_chess(tab: BrowserTab) {
+  on_list(tab, () => {
+    expect tab.count(css(".sessions :is(button, input)")) == 1
+    tab.click("Discard Chess")
+    tab.click("Discard")
+  })
+}
+
+// Case 6.
+test "a deleted activity's session holds up no other, and a retired one's is saved"
+    with scenarios, test_tabs {
+  play(() => {
+    Ward { ann, lee, haiku_id, chess_id } = ward()
+    tab = ann.open_tab("/")
+    tab.set_network(:offline)
+    for place, title in ["Chess", "Haiku"] {
+      time(tab, title, 30s)
+      answer(tab, place + 1, "Worthwhile")
+    }
+
+    delete_activity(lee, chess_id)
+    haiku = lee.send(Server.activities.one(haiku_id)).details
+    _ = lee.send(Server.activities.update(haiku_id, Edit.of(haiku, Details {
+      ..haiku,
+      title: "Short poems",
+    })))
+
+    lee.send(
+      Server.activities.set_retired(Seen.of(lee.send(Server.activities.one(haiku_id))), true)
+    )
+
+    tab.set_network(:ok)
+    expect becomes_true(1m, () => tab.is_visible("To review: 1"))
+    expect ann.send(Server.reviews.mine(Query {})).rows.map(it => it.title) == ["Short poems"]
+    if each(false, true) { tab.reload() }
+    expect to_review(tab) == ["Chess, 1 min, Finished, {deleted}"]
+    discard_chess(tab)
+    tab.reload()
+    expect to_review(tab).is_empty() and complaints(tab).is_empty()
+  })
+}
+
+test "a session says that its activity was deleted before it's answered" with scenarios, test_tabs {
+  play(() => {
+    Ward { ann, lee, chess_id, .. } = ward()
+    tab = ann.open_tab("/")
+    tab.click("Start Chess")
+    delete_activity(lee, chess_id)
+    wait(30s)
+    expect read_steps(tab) == "The steps can't be found. This activity may have been deleted."
+    tab.click("Finish")
+    expect to_review(tab) == ["Chess, 1 min, Finished, {deleted}"]
+    discard_chess(tab)
+    expect to_review(tab).is_empty() and complaints(tab).is_empty()
+  })
+}
+
+test "a tab that hasn't heard of a new activity doesn't call it deleted" with scenarios, test_tabs {
+  play(() => {
+    Ward { ann, lee, .. } = ward()
+    behind = ann.open_tab("/")
+    behind.hide()
+    _ = add_activity(lee, "Origami")
+    tab = ann.open_tab("/")
+    tab.set_network(:offline)
+    time(tab, "Origami", 30s)
+    behind.show()
+    wait(10s)
+    expect not behind.has_text(css("main"), "Origami")
+    expect to_review(behind) == ["Origami, 1 min, Finished"]
+  })
+}

@@ -2,7 +2,7 @@
 import icons { Icon }
 import locale
 import widgets/dialog
-import ../../share/session { Ending, Minutes, Session, Verdict, max_minutes, read_minutes }
+import ../../share/session { Ending, Minutes, Session, TimerId, Verdict, max_minutes, read_minutes }
 import ../../src/activities { Activity }
 import ./tags { VerdictBadge }
 import ./waiting { Timed }
@@ -28,6 +28,11 @@ pub view ToReviewSheet(author_id: Str, activities: [Activity]) {
     @is_open = false
   }
 
+  for timed in waiting.sessions
+      if timed.answer is none and not @titles.has(timed.activity_id) and not waiting.orphans.has(timed.id) {
+    <CheckActivity id={timed.id} activity_id={timed.activity_id}/>
+  }
+
   if not @is_open { return }
 
   <dialog.Sheet side={:bottom} class="sheet" aria-label="To review" on.close={@is_open = false}>
@@ -45,7 +50,20 @@ pub view ToReviewSheet(author_id: Str, activities: [Activity]) {
   </dialog.Sheet>
 }
 
+// An activity that this tab doesn't know may only be new, so it takes the server's word.
+view CheckActivity(id: TimerId, activity_id: Str) {
+  live activity = Server.activities.one(activity_id)
+
+  task mark {
+    run while @activity.failure?.kind == :not_found
+
+    waiting.mark_orphan(id)
+  }
+}
+
 view Row(timed: Timed, title: Str, on.answer: Verdict) {
+  live is_orphan = waiting.orphans.has(timed.id)
+
   action discard() {
     skip if running
 
@@ -70,26 +88,34 @@ view Row(timed: Timed, title: Str, on.answer: Verdict) {
           }
         </small>
       </hgroup>
-      if timed.answer is none {
+      if timed.answer is none or @is_orphan {
         <button class="ghost icon" aria-label="Discard {title}" on.click={discard()}>
           <Icon name={icons.trash}/>
         </button>
       }
     </div>
-    if timed.answer is some(given) {
-      <Answered session={given.session}/>
+    if @is_orphan {
+      <Summary minutes={timed.minutes} ending={timed.ending}/>
+      <p class="alert warning state" role="status">
+        "This activity has been deleted, so the session can only be discarded."
+      </p>
+    } else if timed.answer is some(given) {
+      <Summary minutes={given.session.minutes} ending={given.session.ending} verdict={given.session.verdict}/>
+      <p class="muted state" role="status"><Icon name={icons.clock}/>" Waiting to send"</p>
     } else {
       <Questions key={timed.id} timed={timed} on.answer={on.answer(value)}/>
     }
   </li>
 }
 
-view Answered(session: Session) {
+view Summary(minutes: Minutes?, ending: Ending, verdict: Verdict? = none) {
   <p class="row summary">
-    <span>"{session.minutes} min, {session.ending.label}"</span>
-    <VerdictBadge verdict={session.verdict}/>
+    <span>
+      if minutes is some(known) { "{known} min, " }
+      {ending.label}
+    </span>
+    if verdict is some(given) { <VerdictBadge verdict={given}/> }
   </p>
-  <p class="muted state" role="status"><Icon name={icons.clock}/>" Waiting to send"</p>
 }
 
 view Questions(timed: Timed, on.answer: Verdict) {

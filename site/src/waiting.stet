@@ -35,6 +35,11 @@ pub live sessions = @records.all.values()
   .filter(it => it.answer is not none or not @records.all.has(answered_key(it.id)))
   .sorted_by(it => (it.started_at, it.id))
 
+// The sessions whose activities the server has said are deleted. Each tab finds out for itself.
+pub var orphans = Set<TimerId>()
+
+pub fn mark_orphan(id: TimerId) { @orphans.add(id) }
+
 pub live is_loading = @records.is_loading
 
 pub fn is_on_disk(id: TimerId) -> Bool { @records.is_saved and has(id) }
@@ -58,8 +63,10 @@ pub fn set_ending(id: TimerId, ending: Ending) {
   @records.set(unanswered_key(id), Timed { ..(unanswered(id) else return), ending })
 }
 
-// This leaves an answer that another tab has just given.
-pub fn discard(id: TimerId) { @records.remove(unanswered_key(id)) }
+// This leaves an answer that another tab has just given, unless it can never be saved.
+pub fn discard(id: TimerId) {
+  if @orphans.has(id) { forget(id) } else { @records.remove(unanswered_key(id)) }
+}
 
 pub fn answer(id: TimerId, author_id: Str, verdict: Verdict) {
   timed = unanswered(id) else return
@@ -87,7 +94,7 @@ port Reviews at "/_calls/reviews" {
   ) within 20s -> Delivery at "POST /add_timed"
 }
 
-live oldest_unsent = @sessions.first_where(it => it.answer is not none)
+live oldest_unsent = @sessions.first_where(it => it.answer is not none and not @orphans.has(it.id))
 
 // Any tab may send an answer, any number of times, since the server saves only the first.
 task send_oldest {
@@ -105,7 +112,11 @@ task send_oldest {
       continue
     }
 
-    if delivery is :saved { forget(timed.id) }
+    match delivery {
+      :saved => forget(timed.id)
+      :activity_deleted => mark_orphan(timed.id)
+    }
+
     return
   }
 }
