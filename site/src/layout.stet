@@ -9,6 +9,7 @@ import ../../src/activities
 import ./sign_in { SignInAgain }
 import ./timer { TimerBar }
 import ./to_review { ToReviewButton, ToReviewSheet }
+import ./waiting { CheckUnanswered }
 
 // Goes around every screen.
 pub view Layout(children: view()) {
@@ -66,6 +67,7 @@ pub view Shell(children: view()) in Layout {
       children()
     </main>
   </div>
+  <CheckUnanswered activities={@known}/>
   <ToReviewSheet author_id={@my_id} activities={@known}/>
   <dialog.ConfirmDialog/>
   <toasts.ToastList/>

@@ -156,8 +156,9 @@ fn list_if_stopped() {
     activity_id: current.activity_id,
     title: current.title,
     started_at: current.started_at,
-    stopped_at: stopped.at,
+    stopped_at: stopped.at else stopped.minutes.map(it => current.started_at + 1m * it),
     minutes: stopped.minutes,
     ending: stopped.ending,
+    is_carried_over: stopped.at is none,
   })
 }

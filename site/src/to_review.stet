@@ -2,7 +2,7 @@
 import icons { Icon }
 import locale
 import widgets/dialog
-import ../../share/session { Ending, Minutes, Session, TimerId, Verdict, max_minutes, read_minutes }
+import ../../share/session { Ending, Minutes, Verdict, max_minutes, read_minutes }
 import ../../src/activities { Activity }
 import ./tags { VerdictBadge }
 import ./waiting { Timed }
@@ -28,11 +28,6 @@ pub view ToReviewSheet(author_id: Str, activities: [Activity]) {
     @is_open = false
   }
 
-  for timed in waiting.sessions
-      if timed.answer is none and not @titles.has(timed.activity_id) and not waiting.orphans.has(timed.id) {
-    <CheckActivity id={timed.id} activity_id={timed.activity_id}/>
-  }
-
   if not @is_open { return }
 
   <dialog.Sheet side={:bottom} class="sheet" aria-label="To review" on.close={@is_open = false}>
@@ -48,17 +43,6 @@ pub view ToReviewSheet(author_id: Str, activities: [Activity]) {
     </ul>
     <button class="close" autofocus on.click={@is_open = false}>"Close"</button>
   </dialog.Sheet>
-}
-
-// An activity that this tab doesn't know may only be new, so it takes the server's word.
-view CheckActivity(id: TimerId, activity_id: Str) {
-  live activity = Server.activities.one(activity_id)
-
-  task mark {
-    run while @activity.failure?.kind == :not_found
-
-    waiting.mark_orphan(id)
-  }
 }
 
 view Row(timed: Timed, title: Str, on.answer: Verdict) {

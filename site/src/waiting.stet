@@ -5,11 +5,14 @@ import page
 import storage
 import tab
 import ../../share/session { Delivery, Ending, Minutes, Session, TimerId, Verdict }
+import ../../src/activities { Activity }
+import ../../src/reviews
 
 // It says whose it is, since a colleague may have signed in here by the time that it's sent.
 pub data Answer { author_id: Text, session: Session }
 
-// `minutes` is none while the teacher has still to give them.
+// `minutes` is none while the teacher has still to give them. `is_carried_over` says that an
+// earlier release stopped it, and then `stopped_at` is worked out from its minutes, if it had any.
 pub data Timed {
   key id: TimerId,
   activity_id: Text,
@@ -18,6 +21,7 @@ pub data Timed {
   stopped_at: Moment?,
   minutes: Minutes?,
   ending: Ending,
+  is_carried_over: Bool,
   answer: Answer? = none,
 }
 
@@ -37,8 +41,6 @@ pub live sessions = @records.all.values()
 
 // The sessions whose activities the server has said are deleted. Each tab finds out for itself.
 pub var orphans = Set<TimerId>()
-
-pub fn mark_orphan(id: TimerId) { @orphans.add(id) }
 
 pub live is_loading = @records.is_loading
 
@@ -114,9 +116,45 @@ task send_oldest {
 
     match delivery {
       :saved => forget(timed.id)
-      :activity_deleted => mark_orphan(timed.id)
+      :activity_deleted => { @orphans.add(timed.id) }
     }
 
     return
+  }
+}
+
+// ## Asking about sessions that haven't been answered
+
+// This draws nothing. It asks about no other session, or the server could tell when each stopped.
+pub view CheckUnanswered(activities: [Activity]) {
+  live known_ids = Set.of(activities.map(it => it.id))
+
+  for timed in @sessions if timed.answer is none {
+    if not @known_ids.has(timed.activity_id) and not @orphans.has(timed.id) {
+      <MarkIfDeleted id={timed.id} activity_id={timed.activity_id}/>
+    }
+    if timed.is_carried_over { <ForgetIfReviewed id={timed.id}/> }
+  }
+}
+
+// An activity that this tab doesn't know may only be new, so it takes the server's word.
+view MarkIfDeleted(id: TimerId, activity_id: Str) {
+  live activity = Server.activities.one(activity_id)
+
+  task mark {
+    run while @activity.failure?.kind == :not_found
+
+    @orphans.add(id)
+  }
+}
+
+// An earlier release may have saved its review, and never had the reply.
+view ForgetIfReviewed(id: TimerId) {
+  live is_reviewed = Server.reviews.is_reviewed(id)
+
+  task check {
+    run while @is_reviewed == true
+
+    forget(id)
   }
 }
