@@ -164,7 +164,11 @@ test "a teacher times a round, and answers its sessions in any order" with scena
   })
 }
 
-test "however the ordinary form is reached, it leaves a timed session alone"
+fn says_one_is_waiting(tab: BrowserTab) -> Bool {
+  tab.has_text(css("form"), "A timed session of this activity is waiting under To review.")
+}
+
+test "however the ordinary form is reached, it mentions a timed session and leaves it alone"
     with scenarios, test_tabs {
   set_time_limit(3m)
   play(() => {
@@ -174,12 +178,15 @@ test "however the ordinary form is reached, it leaves a timed session alone"
     wait(30s)
     is_stopped = each(true, false)
     if is_stopped { tab.click("Cut short") }
-    tab.visit("/reviews/new?activity={each("", haiku_id, chess_id)}")
+    opened_for = each("", haiku_id, chess_id)
+    tab.visit("/reviews/new?activity={opened_for}")
+    expect says_one_is_waiting(tab) == (is_stopped and opened_for == chess_id)
     expect tab.value("Minutes you got") == "" and not tab.is_checked(role(:radio, "Interrupted"))
 
     picked = each("Haiku", "Chess")
     tab.type("Activity", picked)
     tab.click(role(:option, picked))
+    expect says_one_is_waiting(tab) == (is_stopped and picked == "Chess")
     fill_in(tab, "9", "Finished", "Worthwhile")
     tab.click("Save review")
     expect ann.send(Server.reviews.mine(Query {})).rows.map(it => it.title) == [picked]
@@ -212,6 +219,7 @@ test "a session of over 240 minutes needs its minutes, and its ending can be cor
     })
 
     tab.visit("/reviews/new?activity={haiku_id}")
+    expect says_one_is_waiting(tab)
     fill_in(tab, "8", "Finished", "Worthwhile")
     tab.click("Save review")
     other = ann.open_tab("/")

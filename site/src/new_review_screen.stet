@@ -3,12 +3,14 @@ import editing { Draft }
 import icons { Icon }
 import router
 import text_search
+import unicode
 import widgets/combobox { Option, SearchableSelect }
 import widgets/toasts
 import ../../share/session { Session }
 import ../../src/activities { Listed }
 import ./layout { Shell }
 import ./session_fields { SessionFields }
+import ./waiting
 import ../../src/reviews
 
 view NewReviewScreen(activity: Text = "") at "/reviews/new" in Shell {
@@ -44,6 +46,14 @@ view ActivityPicker(name: HtmlName, listed: [Listed], initial_id: Str) {
   live offered = listed.filter(it => not it.is_retired or it.id == initial_id)
   live options = @offered.map(it => Option { value: it.id, label: it.title })
 
+  // The field holds a title, in capitals or not. This is none until the teacher changes it.
+  var entered: Text? = none
+  live chosen_id = if @entered is some(title) {
+    @offered.first_where(it => unicode.lower(it.title) == unicode.lower(title))?.id
+  } else {
+    some(Text(initial_id))
+  }
+
   <div>
     <label for="activity">"Activity"</label>
     <SearchableSelect
@@ -54,6 +64,12 @@ view ActivityPicker(name: HtmlName, listed: [Listed], initial_id: Str) {
       initial={@options.first_where(it => it.value == initial_id)}
       not_an_option="Choose an activity from the list."
       on.search={@search = value}
+      on.change={@entered = value}
     />
   </div>
+  if waiting.sessions.any(it => it.activity_id == @chosen_id) {
+    <p class="alert" role="status">
+      "A timed session of this activity is waiting under To review. This form saves a separate review."
+    </p>
+  }
 }

@@ -84,7 +84,11 @@ view Row(timed: Timed, title: Str, on.answer: Verdict) {
         "This activity has been deleted, so the session can only be discarded."
       </p>
     } else if timed.answer is some(given) {
-      <Summary minutes={given.session.minutes} ending={given.session.ending} verdict={given.session.verdict}/>
+      <Summary
+        minutes={given.session.minutes}
+        ending={given.session.ending}
+        verdict={given.session.verdict}
+      />
       <p class="muted state" role="status"><Icon name={icons.clock}/>" Waiting to send"</p>
     } else {
       <Questions key={timed.id} timed={timed} on.answer={on.answer(value)}/>
