@@ -1,11 +1,15 @@
 // Scenes of what becomes of a teacher's timed sessions when their sign-in ends.
 import test_tabs { BrowserTab, css, open_tab }
-import server/scenarios { wait }
-import ./account { sign_in_by_form, signed_in }
+import extra/data_table { Query }
+import server/scenarios { anonymous, checkpoint, move_clock, wait }
+import ./account { mailed_code, sign_in_by_form, signed_in }
+import ./evidence
 import ./main { play }
 import ./people { invited }
+import ./reset
+import ./reviews { good, own_sessions }
 import ./team { disable, enable }
-import ./timing { time, to_review, ward }
+import ./timing { Ward, answer, in_session, time, to_review, ward }
 
 // Ann signs in on the ward's tablet, times two sessions, and starts a third.
 fn busy_tablet() -> BrowserTab {
@@ -30,34 +34,81 @@ fn expect_none_there(tab: BrowserTab, name: Str) {
   expect tab.count(css(".timer, .to-review")) == 0 and tab.is_enabled("Start Haiku")
 }
 
-test "the timer and the list go at a sign-out, whoever signs in next" with scenarios, test_tabs {
+const three_would_be_lost = "3 timed sessions would be lost. Sign out anyway?"
+
+// Case 7.
+test "Sign out asks first, and then erases the timer and the list, whoever signs in next"
+    with scenarios, test_tabs {
   set_time_limit(2m)
   play(() => {
     _ = (ward(), invited("bo"))
     (tablet, other_tab) = (busy_tablet(), open_tab("/activities"))
-    expect_all_there(other_tab)
     tablet.click("Your account")
     tablet.click("Sign out")
+    expect tablet.is_visible(three_would_be_lost)
+    tablet.click("Cancel")
+    for tab in [tablet, other_tab] { expect_all_there(tab) }
+
+    tablet.click("Sign out")
+    tablet.click("Sign out and erase")
     for tab in [tablet, other_tab] { expect tab.count(css(".timer, .to-review")) == 0 }
 
     next = each("ann", "bo")
     sign_in_by_form(tablet, next, "a-password")
     for tab in [tablet, other_tab] { expect_none_there(tab, next) }
+    tablet.click("Your account")
+    tablet.click("Sign out")
+    expect tablet.is_visible("Sign in")
   })
 }
 
-test "they go at a sign-out that the server doesn't hear of" with scenarios, test_tabs {
+test "a running timer alone is asked about, and so is one session alone" with scenarios, test_tabs {
   play(() => {
-    _ = ward()
+    tab = ward().ann.open_tab("/")
+    tab.click("Start Haiku")
+    if each(false, true) { tab.click("Finish") }
+    tab.visit("/account")
+    tab.click("Sign out")
+    expect tab.is_visible("1 timed session would be lost. Sign out anyway?")
+  })
+}
+
+test "a sign-out with no network erases them too, even an answer" with scenarios, test_tabs {
+  play(() => {
+    Ward { ann, .. } = ward()
     tablet = busy_tablet()
-    tablet.click("Your account")
     tablet.set_network(:offline)
+    answer(tablet, 1, "Worthwhile")
+    tablet.click("Your account")
     tablet.click("Sign out")
+    expect tablet.is_visible(three_would_be_lost)
+    tablet.click("Sign out and erase")
     wait(1m)
     tablet.set_network(:ok)
     tablet.visit("/")
     sign_in_by_form(tablet, "ann", "a-password")
     expect_none_there(tablet, "ann")
+    expect own_sessions(ann).is_empty()
+  })
+}
+
+test "choosing a new password keeps one's own sessions, and asks about a colleague's"
+    with scenarios, test_tabs {
+  play(() => {
+    _ = (ward(), invited("bo"))
+    (tablet, since, name) = (busy_tablet(), checkpoint(), each("ann", "bo"))
+    anonymous().send(Server.reset.send_link("{name}@example.com"))
+    tablet.visit("/reset#{mailed_code(name, since)}")
+    tablet.type("Password", "another-password")
+    tablet.click("Set password")
+    tablet.click("Sign in with it")
+    if name == "bo" {
+      expect tablet.is_visible(three_would_be_lost)
+      tablet.click("Sign out and erase")
+    }
+
+    sign_in_by_form(tablet, name, "another-password")
+    if name == "ann" { expect_all_there(tablet) } else { expect_none_there(tablet, name) }
   })
 }
 
@@ -74,5 +125,67 @@ test "if a sign-in ends with no sign-out, only its own teacher gets them back"
     next = each("ann", "bo")
     sign_in_by_form(tablet, next, "a-password")
     if next == "ann" { expect_all_there(tablet) } else { expect_none_there(tablet, next) }
+  })
+}
+
+// Case 8. With no network, Ann answers one of two sessions, and then her sign-in expires.
+fn expired_tablet() -> BrowserTab {
+  tablet = open_tab("/")
+  sign_in_by_form(tablet, "ann", "a-password")
+  tablet.set_network(:offline)
+  for title in ["Haiku", "Chess"] { time(tablet, title, 30s) }
+  tablet.click("To review: 2")
+  tablet.click(in_session(1, "button", "Worthwhile"))
+  move_clock(31 * 24h)
+  tablet
+}
+
+test "an answer outlasts a sign-in that expires, and is then saved as its teacher's"
+    with scenarios, test_tabs {
+  play(() => {
+    _ = ward()
+    tablet = expired_tablet()
+    tablet.set_network(:ok)
+    wait(1m)
+    expect tablet.is_visible("Your session has ended.") and not tablet.is_visible("Waiting to send")
+    if each(false, true) { tablet.reload() }
+    sign_in_by_form(tablet, "ann", "a-password")
+    wait(1m)
+    expect own_sessions(signed_in("ann")) == [good(1)]
+    expect to_review(tablet) == ["Chess, 1 min, Finished"]
+  })
+}
+
+test "a colleague who signs in beside her open tab sees nothing of hers, and gains no review"
+    with scenarios, test_tabs {
+  play(() => {
+    _ = (ward(), invited("bo"))
+    tablet = expired_tablet()
+
+    // Her tab either finds out that her sign-in has ended, or sends its answer just as he signs in.
+    if each(false, true) { tablet.set_network(:ok) } else { tablet.set_network(:late_request(3s)) }
+    new_tab = open_tab("/")
+    sign_in_by_form(new_tab, "bo", "a-password")
+    wait(2m)
+    for tab in [new_tab, tablet] { expect_none_there(tab, "bo") }
+    expect own_sessions(signed_in("ann")).is_empty() and own_sessions(signed_in("bo")).is_empty()
+
+    new_tab.click("Your account")
+    new_tab.click("Sign out")
+    sign_in_by_form(new_tab, "ann", "a-password")
+    expect_none_there(new_tab, "ann")
+  })
+}
+
+test "nothing is saved for someone who is disabled" with scenarios, test_tabs {
+  play(() => {
+    Ward { lee, chess_id, .. } = ward()
+    tablet = busy_tablet()
+    tablet.set_network(:offline)
+    answer(tablet, 2, "Worthwhile")
+    disable(lee, "ann")
+    tablet.set_network(:ok)
+    wait(2m)
+    expect lee.send(Server.evidence.reviews(chess_id, Query {})).total == 0
   })
 }

@@ -3,18 +3,19 @@ import editing { Draft }
 import widgets/toasts
 import ../../src/account
 import ./layout { Field, Shell }
+import ./sign_out { sign_out }
 
+// It awaits no query, so that a teacher can get to Sign out with no network.
 view AccountScreen() at "/account" in Shell {
-  live name = await Server.account.my_name()
+  live name = Server.account.my_name()
 
   <title>"Your account"</title>
   <header>
     <h1>"Your account"</h1>
-    // This waits for unfinished saves itself, and holds even if the tab is closed meanwhile.
-    <button on.click={Server.sign_out("/")}>"Sign out"</button>
+    <button on.click={await sign_out()}>"Sign out"</button>
   </header>
   <div class="columns">
-    <NameForm name={@name}/>
+    if @name is some(name) { <NameForm name={name}/> }
     <PasswordForm/>
   </div>
 }

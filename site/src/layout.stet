@@ -17,7 +17,10 @@ pub view Layout(children: view()) {
   if Server.session_ended { <SignInAgain/> }
 
   // An invisible screen keeps its typing and its scroll position.
-  <div class.signed-out={Server.session_ended}>children()</div>
+  <div class.signed-out={Server.session_ended}>
+    children()
+    <dialog.ConfirmDialog/>
+  </div>
 
   // The last title wins, and the screen's may be private.
   if Server.session_ended { <title>"Sign in again"</title> }
@@ -69,7 +72,6 @@ pub view Shell(children: view()) in Layout {
   </div>
   <CheckUnanswered activities={@known}/>
   <ToReviewSheet author_id={@my_id} activities={@known}/>
-  <dialog.ConfirmDialog/>
   <toasts.ToastList/>
 }
 

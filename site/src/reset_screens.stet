@@ -1,7 +1,9 @@
 // A form that asks for a link by email, and the form that a reset link or an invitation opens.
 import router
+import ../../src/account
 import ../../src/reset
 import ./layout { Field, Lobby }
+import ./sign_out { count_sessions, sign_out }
 
 view ForgotPassword() at "/forgot-password" in Lobby {
   var is_sent = false
@@ -35,8 +37,7 @@ view ChoosePassword() at "/reset" in Lobby {
   <h1>"Choose a password"</h1>
   if @is_set and router.fragment().is_empty() {
     <p role="status">"Your password has been set."</p>
-    // Someone else may be signed in on this browser.
-    <button class="primary" autofocus on.click={Server.sign_out("/")}>"Sign in with it"</button>
+    <button class="primary" autofocus on.click={await go_to_sign_in()}>"Sign in with it"</button>
   } else {
     <form
       class="card"
@@ -51,4 +52,24 @@ view ChoosePassword() at "/reset" in Lobby {
       <a href="/forgot-password">"Get a new link"</a>
     </form>
   }
+}
+
+// Someone else may be signed in on this browser. But if the new password has just ended its owner's
+// sign-in here, a sign-out would erase the sessions that wait for them.
+fn go_to_sign_in() {
+  if await count_sessions() > 0 and not await is_signed_in() {
+    router.replace("/")
+    Nav.reload()
+  } else {
+    await sign_out()
+  }
+}
+
+fn is_signed_in() -> Bool {
+  _ = await Server.account.my_id() catch error {
+    if error.kind is :signed_out { return false }
+    fail error
+  }
+
+  true
 }

@@ -28,11 +28,12 @@ Timer is Json
 
 live timer = storage.slot<Timer?>("timer", none)
 live running = if @timer.value?.stopped is none { copy @timer.value } else { none }
+pub live is_running = @running is not none
 
 pub view StartButton(activity_id: Str, title: Str, ...button) {
   <button
     aria-label="Start {title}"
-    disabled={@running is not none}
+    disabled={@is_running}
     on.click={start(activity_id, title)}
     ...
   >
@@ -96,7 +97,7 @@ view Running(started_at: Moment) {
 // This tab may not have heard yet that another has started a timer, or stopped one.
 fn start(activity_id: Str, title: Str) {
   @timer.read_again()
-  if @running is not none { return }
+  if @is_running { return }
   list_if_stopped()
   @timer.set(Timer {
     activity_id,

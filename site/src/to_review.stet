@@ -22,8 +22,9 @@ pub view ToReviewButton() {
 pub view ToReviewSheet(author_id: Str, activities: [Activity]) {
   live titles = Map.of(activities, it => (it.id, it.details.title))
 
-  task close_when_empty {
-    run while waiting.sessions.is_empty()
+  // A dialog isn't hidden with the rest of the screen when a sign-in ends.
+  task close {
+    run while waiting.sessions.is_empty() or Server.session_ended
 
     @is_open = false
   }

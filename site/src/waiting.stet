@@ -34,15 +34,36 @@ live records = storage.records<Timed>("to-review")
 fn unanswered_key(id: TimerId) -> Text { "{id}" }
 fn answered_key(id: TimerId) -> Text { "{id}-answered" }
 
+pub var is_loading = true
+
+// Stet erases an account's records when a colleague signs in, but not in a scene's browser, so this
+// makes sure. That sign-in erases the mark in `:local`, and leaves the one in `:unsent`. With only
+// the first, a browser that was killed before it had saved that would look the same.
+task load {
+  mark = "to-review"
+  was_erased = Storage.get(:unsent, mark) is not none and Storage.get(:local, mark) is none
+  if was_erased {
+    await until not @records.is_loading
+    for key in @records.all.keys() { @records.remove(key) }
+    await until @records.is_saved
+  }
+
+  for area in [page.StorageArea.local, :unsent] { _ = Storage.set(area, mark, "") }
+  await until not @records.is_loading
+  @is_loading = false
+}
+
 // Oldest first.
 pub live sessions = @records.all.values()
-  .filter(it => it.answer is not none or not @records.all.has(answered_key(it.id)))
+  .filter(it => not @is_loading and not is_superseded(it))
   .sorted_by(it => (it.started_at, it.id))
+
+fn is_superseded(timed: Timed) -> Bool {
+  timed.answer is none and @records.all.has(answered_key(timed.id))
+}
 
 // The sessions whose activities the server has said are deleted. Each tab finds out for itself.
 pub var orphans = Set<TimerId>()
-
-pub live is_loading = @records.is_loading
 
 pub fn is_on_disk(id: TimerId) -> Bool { @records.is_saved and has(id) }
 
