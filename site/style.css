@@ -37,8 +37,18 @@ h1 { overflow-wrap: anywhere }
 .columns { align-items: start }
 .timer + * { margin-top: 1.75rem }
 
-/* This keeps a toast clear of the links along the bottom of a phone. */
-@media (max-width: 48rem) { .toasts { --toasts-inset: auto 1rem 5rem auto } }
+/* This keeps toasts and notices clear of the links along the bottom of a phone, and lets the end
+   of a screen be scrolled clear of a notice. */
+@media (max-width: 48rem) {
+  .toasts { --toasts-inset: auto 1rem 5rem auto }
+  #notices { bottom: calc(4.25rem + env(safe-area-inset-bottom)) }
+  .shell > main { padding-bottom: 6rem }
+}
+
+/* A tablet's top bar hasn't room for both the app's name and To review. */
+@media (48rem < width < 66rem) {
+  .shell > header:has(.to-review) .brand span { position: absolute; clip-path: inset(50%) }
+}
 
 .account-link { color: inherit; text-decoration: none; flex-wrap: nowrap }
 

@@ -16,6 +16,7 @@
 .segmented button { min-width: 3rem; height: 2.75rem; font-size: 1rem }
 .segmented button[aria-pressed=true] { background: var(--primary); color: var(--primary-foreground) }
 
+.behind { padding-block: 0.375rem; font-size: 0.875rem }
 .groups { --gap: 2.25rem }
 section { --gap: 0.75rem }
 

@@ -43,7 +43,7 @@ pub view Shell(children: view()) in Layout {
     <header>
       <a class="brand" href="/">
         <Icon name={icons.hourglass}/>
-        "Lessons That Survive Interruption"
+        <span>"Lessons That Survive Interruption"</span>
       </a>
       <nav>
         <a href="/" aria-current={current_if("")}><Icon name={icons.search}/>"Find"</a>

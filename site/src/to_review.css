@@ -21,9 +21,10 @@
 }
 
 /* Only the sessions scroll, so Close stays at the bottom. */
-.sheet { width: 100%; max-width: 36rem; max-height: 85dvh; margin-inline: auto; padding: 1rem; overflow: hidden }
+.sheet { max-height: 85dvh; padding: 1rem max(1rem, 50vw - 18rem); overflow: hidden }
 .sheet[open] { display: flex; flex-direction: column; gap: 0.5rem }
 .sheet > * { margin-block: 0 }
+.notices { color: var(--muted-foreground); font-size: 0.875rem }
 .sessions { margin: 0 -1rem; padding: 0 1rem; overflow-y: auto; overscroll-behavior: contain; list-style: none }
 .sessions > li { display: grid; gap: 0.5rem; margin: 0; padding-block: 0.875rem; border-top: 1px solid var(--border) }
 hgroup, h3, p { margin: 0 }
@@ -37,7 +38,7 @@ h3 { overflow-wrap: anywhere }
 .answers button:enabled { background: var(--primary); color: var(--primary-foreground) }
 .answers { gap: 0.5rem }
 .answers button { height: 3.25rem; padding-inline: 0.25rem }
-.close { flex: none; height: 2.75rem }
+.close { flex: none; height: 2.75rem; margin: 0 }
 
 @media (max-width: 48rem) {
   .to-review { flex: 1; flex-direction: column; justify-content: center; gap: 0.125rem; padding: 0; font-size: 0.6875rem }

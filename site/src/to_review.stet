@@ -1,6 +1,7 @@
 // The list of timed sessions, which opens over any screen, so that it needs no network.
 import icons { Icon }
 import locale
+import notices { Notices }
 import widgets/dialog
 import ../../share/session { Ending, Minutes, Verdict, max_minutes, read_minutes }
 import ../../src/activities { Activity }
@@ -33,6 +34,10 @@ pub view ToReviewSheet(author_id: Str, activities: [Activity]) {
 
   <dialog.Sheet side={:bottom} class="sheet" aria-label="To review" on.close={@is_open = false}>
     <h2>"To review"</h2>
+
+    // At the foot of the window, these would cover the answers.
+    <Notices class="notices"/>
+    <Notices status class="notices"/>
     <ul class="sessions" data-never-store="">
       for timed in waiting.sessions {
         <Row
