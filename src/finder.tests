@@ -154,3 +154,17 @@ test "if no ranking was ever loaded, Find says that there's no network" with sce
     expect tab.texts(css(".empty")) == ["The server can't be reached. Please try again."]
   })
 }
+
+test "the ranking stays marked when the notice about the network is dismissed"
+    with scenarios, test_tabs {
+  play(() => {
+    tab = invited("ann").0.open_tab("/")
+    kill()
+    wait(20s)
+    tab.click("Dismiss")
+    wait(1m)
+    expect out_of_date(tab) == ["This ranking is for 10 minutes, and may be out of date."]
+    start([])
+    expect becomes_true(30s, () => out_of_date(tab).is_empty())
+  })
+}

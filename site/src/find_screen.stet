@@ -17,11 +17,31 @@ var age: Ages? = none
 // This outlasts a visit to another screen, for a teacher who comes back with no network.
 var last_found: Suggestions? = none
 
+live has_notice = notices.all.any(it => it.kind is :out_of_date)
+
+// Whether the server is out of reach, even if the browser thinks that it has a network.
+var is_cut_off = false
+
+// The notice also goes when it's dismissed, so it takes an answer to show that the server is back.
+task watch_connection {
+  restart on @has_notice
+
+  if @has_notice { @is_cut_off = true }
+  while @is_cut_off and not @has_notice {
+    _ = await Server.account.my_id() catch _ {
+      await sleep(5s)
+      continue
+    }
+
+    @is_cut_off = false
+  }
+}
+
 // It awaits no query, since it couldn't then be opened with no network.
 view FindScreen(edit minutes: Minutes = 10) at "/" in Shell {
   live latest = Server.finder.suggest(@minutes)
   var is_late = false
-  live is_behind = @is_late or not tab.online or notices.all.any(it => it.kind is :out_of_date)
+  live is_behind = @is_late or @is_cut_off or not tab.online
 
   task remember {
     restart on @latest
