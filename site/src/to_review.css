@@ -26,7 +26,15 @@
 .sheet > * { margin-block: 0 }
 .notices { color: var(--muted-foreground); font-size: 0.875rem }
 .sessions { margin: 0 -1rem; padding: 0 1rem; overflow-y: auto; overscroll-behavior: contain; list-style: none }
-.sessions > li { display: grid; gap: 0.5rem; margin: 0; padding-block: 0.875rem; border-top: 1px solid var(--border) }
+.sessions > li {
+  display: grid;
+  gap: 0.5rem;
+  margin: 0 -0.25rem;
+  padding: 0.875rem 0.25rem;
+  border-top: 1px solid var(--border);
+  content-visibility: auto;  /* The list has no limit, so only what's in view is laid out. */
+  contain-intrinsic-height: auto 10rem;
+}
 hgroup, h3, p { margin: 0 }
 h3 { overflow-wrap: anywhere }
 .heading, .corrections { display: flex; align-items: center; gap: 0.5rem }
