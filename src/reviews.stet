@@ -83,6 +83,33 @@ export mutation add_timed(
   session: Session,
   timer_id: TimerId,
 ) -> Delivery {
+  spec is_repeat = was_saved(old db, user.id, timer_id)
+  spec is_listed = (old db).activities.row(activity_id) is not none
+
+  // Only a colleague's answer is refused, and a repeat never is.
+  claim succeeds == (author_id == user.id)
+
+  // The device is told to forget a session only if it has been saved, and to give up on one only if
+  // its activity has gone. Retiring that makes no difference.
+  claim if succeeds { (result is :saved) == was_saved(db, user.id, timer_id) }
+  claim if succeeds {
+    (result is :activity_deleted) == (not is_repeat and not is_listed)
+  }
+
+  // The first answer is saved as it was given, and any other changes nothing.
+  claim if succeeds and is_listed and not is_repeat {
+    any id: Text {
+      db.reviews.row(id) is some(saved)
+        and saved.author_id == author_id
+        and saved.activity_id == activity_id
+        and saved.session == session
+        and saved.timer_id == timer_id
+        and db.reviews.differs_only_at(old db.reviews, id)
+    }
+  }
+
+  claim if fails or is_repeat or not is_listed { identical(db, old db) }
+
   access.check_is_author(user, author_id)
   if access.has_reviewed(db, user, timer_id) { return :saved }
   if not access.has_activity(db, user, activity_id) { return :activity_deleted }

@@ -2,6 +2,7 @@
 // import that file here.
 import calls { CallError }
 import site
+import widgets/dialog
 import ./layout { Lobby }
 import ./account_screen
 import ./activities_screen
@@ -13,6 +14,21 @@ import ./new_review_screen
 import ./people_screen
 import ./reset_screens
 import ./sign_in { SignInForm }
+import ./sign_out
+import ./waiting
+
+// A sign-out erases a teacher's timed sessions, so it asks first unless there are none.
+claim before Server.sign_out(_) {
+  sign_out.count_sessions returned 0 or dialog.confirm returned true
+}
+
+// A session is discarded only after a yes.
+claim before waiting.discard(_) { dialog.confirm returned true }
+
+// Otherwise its answer is forgotten only when the server says that this very session is saved.
+claim before waiting.forget(id) {
+  waiting.Reviews.add_timed(timer_id: id) returned :saved or dialog.confirm returned true
+}
 
 const config = site.Config {}
 

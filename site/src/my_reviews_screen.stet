@@ -40,7 +40,12 @@ view MyReviewsScreen(edit page: Int = 1, edit page_size: Int = 25) at "/reviews"
     </hgroup>
     <a class="button primary" href="/reviews/new"><Icon name={icons.plus}/>"Review a session"</a>
   </header>
-  <data_table.Table table={@rows} class="own-reviews" label="My reviews" empty="You haven't reviewed a session yet.">
+  <data_table.Table
+    table={@rows}
+    class="own-reviews"
+    label="My reviews"
+    empty="You haven't reviewed a session yet."
+  >
     view cell(own, field) {
       match field {
         "title" => <a href="/activities/{own.activity_id}">{own.title}</a>

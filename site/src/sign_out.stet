@@ -10,12 +10,13 @@ pub fn count_sessions() -> Int {
 
 pub fn sign_out() {
   count = await count_sessions()
-  if count == 0 or await dialog.confirm(
-    "{count.with_noun("timed session", "timed sessions")} would be lost. Sign out anyway?",
-    detail: "Signing out erases the timer and the To review list from this device.",
-    accept: "Sign out and erase",
-    is_destructive: true,
-  ) {
+  if count == 0
+      or await dialog.confirm(
+        "{count.with_noun("timed session", "timed sessions")} would be lost. Sign out anyway?",
+        detail: "Signing out erases the timer and the To review list from this device.",
+        accept: "Sign out and erase",
+        is_destructive: true,
+      ) {
     // This holds with no network, and even if the tab is closed meanwhile.
     Server.sign_out("/")
   }

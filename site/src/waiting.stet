@@ -98,7 +98,7 @@ pub fn answer(id: TimerId, author_id: Str, verdict: Verdict) {
   @records.remove(unanswered_key(id))
 }
 
-fn forget(id: TimerId) {
+pub fn forget(id: TimerId) {
   @records.remove(answered_key(id))
   @records.remove(unanswered_key(id))
 }
@@ -107,7 +107,7 @@ fn forget(id: TimerId) {
 
 // This is `reviews.add_timed`. If it were called through `Server`, a lost reply or a closed tab
 // would have the page warn that a change wasn't saved, though the answer is safe on the device.
-port Reviews at "/_calls/reviews" {
+pub port Reviews at "/_calls/reviews" {
   add_timed(
     header idempotency_key: Str,
     author_id: Str,
@@ -154,7 +154,7 @@ pub view CheckUnanswered(activities: [Activity]) {
     if not @known_ids.has(timed.activity_id) and not @orphans.has(timed.id) {
       <MarkIfDeleted id={timed.id} activity_id={timed.activity_id}/>
     }
-    if timed.is_carried_over { <ForgetIfReviewed id={timed.id}/> }
+    if timed.is_carried_over { <RemoveIfReviewed id={timed.id}/> }
   }
 }
 
@@ -170,12 +170,12 @@ view MarkIfDeleted(id: TimerId, activity_id: Str) {
 }
 
 // An earlier release may have saved its review, and never had the reply.
-view ForgetIfReviewed(id: TimerId) {
+view RemoveIfReviewed(id: TimerId) {
   live is_reviewed = Server.reviews.is_reviewed(id)
 
   task check {
     run while @is_reviewed == true
 
-    forget(id)
+    @records.remove(unanswered_key(id))
   }
 }
