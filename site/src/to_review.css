@@ -32,9 +32,11 @@
   margin: 0 -0.25rem;
   padding: 0.875rem 0.25rem;
   border-top: 1px solid var(--border);
-  content-visibility: auto;  /* The list has no limit, so only what's in view is laid out. */
-  contain-intrinsic-height: auto 10rem;
 }
+
+/* The list has no limit, so the rest of a long one is laid out only when it's in view. */
+.sessions > li:nth-child(n + 20) { content-visibility: auto; contain-intrinsic-height: auto 10rem }
+
 hgroup, h3, p { margin: 0 }
 h3 { overflow-wrap: anywhere }
 .heading, .corrections { display: flex; align-items: center; gap: 0.5rem }
