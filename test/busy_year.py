@@ -1,6 +1,6 @@
 #!/usr/bin/env python3
 """Sends a busy year's reviews to the built server, kills it, and checks the ranking after a restart
-against one that's worked out here."""
+against one that's worked out here. Half are timed, and each of those is sent again after the restart."""
 import random
 import tempfile
 from concurrent.futures import ThreadPoolExecutor
@@ -22,6 +22,16 @@ def draw_session(rng):
         "ending": rng.choice(["finished", "interrupted"]),
         "verdict": rng.choice(["worthwhile", "not_worthwhile"]),
     }
+
+
+def send_timed(cookie, pool, timed):
+    author_id = call(cookie, "account/my_id")
+
+    def send(answer):
+        timer_id, (id, session) = answer
+        return call(cookie, "reviews/add_timed", author_id=author_id, activity_id=id, session=session, timer_id=timer_id)
+
+    assert set(pool.map(send, timed)) == {"saved"}
 
 
 def expected_ranking(ids, reviews, available):
@@ -53,8 +63,11 @@ def main():
         with server(data) as cookie, ThreadPoolExecutor(8) as pool:
             ids = [add_activity(cookie, number) for number in range(ACTIVITY_COUNT)]
             reviews = [(rng.choice(ids), draw_session(rng)) for _ in range(REVIEW_COUNT)]
-            list(pool.map(lambda it: call(cookie, "reviews/add", activity_id=it[0], session=it[1]), reviews))
-        with server(data) as cookie:
+            untimed, timed = reviews[::2], list(enumerate(reviews[1::2]))
+            list(pool.map(lambda it: call(cookie, "reviews/add", activity_id=it[0], session=it[1]), untimed))
+            send_timed(cookie, pool, timed)
+        with server(data) as cookie, ThreadPoolExecutor(8) as pool:
+            send_timed(cookie, pool, [(timer_id, (id, draw_session(rng))) for timer_id, (id, _) in timed])
             for available in [1, 2, 5, 10, 30, 240]:
                 check_ranking(cookie, ids, reviews, available)
             assert call(cookie, "reviews/mine", query={})["total"] == REVIEW_COUNT
