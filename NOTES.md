@@ -65,6 +65,6 @@ None.
 - A session is saved even if its activity has been renamed or retired. If that was deleted, the session says so, can only be discarded, and holds up no other.
 - The ordinary review form never takes a timed session as its own. It says when the chosen activity has one waiting.
 - With no network, an open page can still start, read the steps, stop and answer. Find shows the last ranking that it loaded, under the minutes that it was for, and says that it may be out of date.
-- If a timer is running or the list isn't empty, Sign out says how many sessions would be lost, and asks first. Confirming erases them, even with no network.
-- A timer from before there was a list keeps running, or is on the list if it had been stopped.
-- On a phone, the list leaves room for the ranking, no notice covers the bottom bar, and each of My reviews takes three lines at most.
+- If a timer is running or the list isn't empty, Sign out says how many sessions would be lost, and asks first. Confirming erases them, even with no network. The button that follows choosing a password asks too, if a colleague is signed in there. A teacher who chooses a new password for themselves keeps their sessions.
+- A timer from before there was a list keeps running, or is on the list if it had been stopped, unless its review was saved. Its stopping time is worked out from its minutes. If it had none, the list shows when it started.
+- On a phone, the list leaves room for the ranking, no notice covers the bottom bar, and each of My reviews takes three lines at most, so a long title is cut off there.

@@ -1,6 +1,6 @@
 # Lessons That Survive Interruption
 
-A web app for bedside teachers at a children's hospital, whose lessons are often cut short. A teacher enters the minutes that they have, and it ranks activities by how often sessions that short or shorter were worthwhile. They can time a session, and review it in three answers. Each activity has a chart of how long it takes to become worthwhile. A lead teacher keeps the list and invites colleagues.
+A web app for bedside teachers at a children's hospital, whose lessons are often cut short. A teacher enters the minutes that they have, and it ranks activities by how often sessions that short or shorter were worthwhile. They can time a whole round of sessions, even with no network, and answer each later with one tap. Each activity has a chart of how long it takes to become worthwhile. A lead teacher keeps the list and invites colleagues.
 
     ADMIN_EMAIL=you@example.com ADMIN_PASSWORD='a long password' stet run --watch
 
@@ -10,9 +10,11 @@ Nobody can join without an invitation, so a server that has never been given tho
 
 To shut someone out, disable them under People. That also withdraws their invitations that haven't been accepted, as a demotion does, and only an admin can undo an admin's disabling. The app can't know that two addresses belong to one person, so **a second account that's already in use has to be disabled by hand.** An invitation that's marked "Invited" with no sender is from before senders were kept, and has to be withdrawn by hand.
 
-**Teachers: sign out of a shared device when you've finished with it.** A sign-in lasts 30 days, and until then whoever picks the device up can write, edit and delete reviews as you.
+**Teachers: sign out of a shared device when you've finished with it.** A sign-in lasts 30 days, and until then whoever picks the device up can write, edit and delete reviews as you. Signing out erases any timed sessions that haven't been sent, so it asks first. A colleague's sign-in erases them too.
 
-[NOTES.md](NOTES.md) has the rules. Start reading at src/state.stet, which has the data and its rules, src/access.stet, which says who may see what, and src/finder.stet, which gives the ranking. The page is in site/, and share/ has what both sides use.
+**With no network,** a page that's already open can start a timer, show its steps, stop it, answer the sessions under To review, and sign out. Find shows the last ranking that it loaded. Opening or reloading the app, ranking for other minutes and the other screens still need a network. Answers are sent only while the app is open. The timer is kept where a browser that crashes can lose the last minute's changes, so a timer that has only just been started may be gone.
+
+[NOTES.md](NOTES.md) has the rules. Start reading at src/state.stet, which has the data and its rules, src/access.stet, which says who may see what, and src/finder.stet, which gives the ranking. The page is in site/, where site/src/waiting.stet keeps and sends timed sessions, and share/ has what both sides use.
 
 ## What's proved
 The proofs take Stet's store on trust, and say nothing of a call that panics or never ends.
@@ -21,7 +23,7 @@ The proofs take Stet's store on trust, and say nothing of a call that panics or 
 - **Only its author can edit or delete a review,** whatever anyone's role, and a new one is saved under the account that sent it.
 - **Nobody is given a name that a colleague has, and no activity is given another's title.** Deciding which spellings are the same is only tested, and near matches such as "lan" and "Ian" get through. Only a lead teacher or an admin can set someone else's name. That they can't once that person has a review is checked at each change, and isn't proved.
 - **A review stays with its activity, and has the time that it was first saved.**
-- **No teacher has two reviews with the same timer's id.** That the page sends the right id is only tested, and an untimed session that's entered twice counts twice.
+- **A teacher's timer id is saved at most once,** even if its review is then deleted, unless an earlier release deleted it. That the page sends the right id is only tested, and an untimed session that's entered twice counts twice.
 - **Only a lead teacher or an admin can change the list.** Every review is of an activity on it, and an activity that has reviews is never deleted.
 
 **Of `finder.suggest`,** the query that the page calls for the ranking, from the saved rows to its result.
@@ -33,6 +35,15 @@ The proofs take Stet's store on trust, and say nothing of a call that panics or 
 **Of the mutations that change an account.** The compiler checks that no other code of the app's disables, enables, gives a role, invites or withdraws. What Stet's library then does to sign-ins and links is only tested.
 - **Disabling someone, or giving them a lower role, withdraws every invitation that's recorded as theirs,** and frees those names. Other invitations, other names and all reviews stay as they were. Enabling or promoting someone changes no name or review. That an invitation is recorded when it's sent, and struck off when it's accepted, is only tested.
 - **A lead teacher can't enable, disable again or withdraw someone who counts as disabled by an admin.** That's anyone who is disabled and isn't marked as disabled by a lead teacher. A lead teacher's disabling sets that mark, and an admin's disabling or any enabling clears it. That they can't invite the address again, and that the changes which are allowed go through, is only tested.
+
+**Of `reviews.add_timed`,** to which the page sends an answer.
+- **The first answer is saved as it was given,** if its activity is still on the list, retired or not. A repeat isn't refused, and changes nothing.
+- **It's refused if it names a colleague as its author,** and nothing is saved.
+- It replies "saved" only if that session has been, and "activity deleted" only if it hasn't and its activity has gone.
+
+**Of the page.** These rest on Stet's model of a page, which is experimental.
+- It forgets an answer only after the server has said that that session is saved, or the teacher has confirmed a question. That leaves out the erasing at a sign-out or a colleague's sign-in.
+- It discards a session only after a confirmation, and signs out without one only if it counted no sessions. The counting, and what each question says, are only tested.
 
 **Of single functions.**
 - A teacher's new review of any activity on the list is accepted, and saved as they gave it, unless it's of a timed session that they've already reviewed. An author's edit is saved as given too, unless they made it on an older version. An edit or a deletion touches no other review.
@@ -46,16 +57,17 @@ The proofs take Stet's store on trust, and say nothing of a call that panics or 
 - Colleagues aren't sent when a review was written. It's proved that only its author can open that field. That nothing else gives it away, such as an id, an order or a refusal, is tested by comparing a colleague's replies in two runs. That leaves out editing and deleting, which tell a colleague whether a review's id exists, if they already have that id.
 - A review has nowhere to put anything about a child, by its type, and the server refuses extra fields.
 - A visitor is refused by every route but those for joining, signing in or out, and choosing a password.
-- A timer goes once its own review is saved, even if the reply is lost, and no other review ends it. It also goes at a sign-out, even with no network, and never passes to the next person at the device.
+- The rest of timed sessions: that they stay on the device, are shared by its tabs, are sent as answered and within a minute, and never pass to the next person there. Drawn rounds in two tabs on a bad network are compared with a plain model. Scenes cover the ticket's cases, a timer from the last release, Find with no network, and the layout on a phone.
+- A session's stopping time isn't sent, since no call has a place for it. One that's answered at once is saved at once, and so is dated about then.
 - Which of two tied activities comes first, and the act of retiring one.
 - The rest of invitations and roles. Drawn runs of changes to accounts are compared with a plain model, for who is listed, what's refused and which links work. Scenes cover the confirmation, and data from before senders were kept.
 - Screens that are out of date, people acting at once, lost replies, and crashes.
-- test/busy_year.py sends 10,000 reviews to the built server, kills it, and compares the ranking with one that it works out itself. test/many_invitations.py disables an admin who has sent 10,000 invitations.
+- test/busy_year.py sends 10,000 reviews to the built server, kills it, repeats the timed ones, and compares the ranking with one that it works out itself. test/many_invitations.py disables an admin who has sent 10,000 invitations.
 
 The app can't stop a lead teacher from naming a child in an activity's description, though the form asks them not to. A colleague who has the page open sees a review arrive, and whoever runs the server can read when each was written.
 
 ## Stet's parts
-The page uses the starter's look, data_table, dialog, menus, toasts, combobox, avatar and icons. It leaves out tabs, since an activity's steps and its reviews fit on one screen, and tooltips, since figures have to be readable on a touch screen. Stet has no part for charts, so that's drawn in SVG.
+The page uses the starter's look, data_table, dialog, menus, toasts, combobox, notices, avatar and icons. To review isn't a data_table, since each of its rows is a small form, with nothing to sort or filter. It leaves out tabs, since an activity's steps and its reviews fit on one screen, and tooltips, since figures have to be readable on a touch screen. Stet has no part for charts, so that's drawn in SVG.
 
 ## Putting it online
 Stet's pages are experimental, and `stet doc KNOWN.pages` lists their known bugs.
