@@ -1,7 +1,7 @@
 # Notes
 
 ## Open questions
-None.
+- **Should "Worked for you" mention sessions that took longer than the time available?** The ticket that added it sets no limit on a session's length, but SPEC.md says that a longer session never counts in an activity's favor. So for now they're left out of both the words and the order. A teacher whose only worthwhile Haiku took 20 minutes sees "Worked for you once" at 20 minutes, and nothing at 10.
 
 ## Rules that always hold
 
@@ -32,6 +32,8 @@ None.
 - An activity went badly if fewer than half of the sessions that count were worthwhile.
 - An interruption doesn't change the ranking. A session that was cut short counts by its minutes and its verdict, and how those sessions went is shown beside the ranking.
 - A session longer than the time available never counts in an activity's favor. It doesn't count against it or settle a tie either.
+- A teacher's count for an activity is how many of their own saved reviews of it were worthwhile, and as long as the time available or shorter. It comes from their reviews alone, and the next person on their device doesn't see it.
+- A count settles only what the title would have settled. It never changes an activity's group or its other figures.
 - An activity with no session short enough is listed as untried, apart from those that went badly.
 - Every activity that isn't retired is listed exactly once.
 
@@ -56,7 +58,8 @@ None.
 - An invitee whom an admin disabled is withdrawn with the rest of their sender's invitations, which frees their address. Only an admin can disable or demote a sender.
 - A sign-in lasts 30 days, on a shared device too.
 - An admin who is added by ADMIN_EMAIL is called "Admin", or if that's taken "Admin 2", and so on.
-- Of two activities with the same share, more sessions put a good one higher and a bad one lower. At exactly half, or with the same counts, they go by title.
+- Of two activities with the same share, more sessions put a good one higher and a bad one lower. At exactly half, or with the same figures, the one with the teacher's higher count comes first, among those that went badly too, and then they go by title. So two teachers may see different orders.
+- Find shows the count as "Worked for you once", "Worked for you 2 times" and so on, or says nothing if it's 0, as it always is for an untried activity. A session counts whether it was finished or interrupted, and timed or not, and one that wasn't worthwhile takes nothing off. On a phone, the words add one line at most.
 - A percentage is rounded down, so 100% means every time.
 - The subject and age filters stay in the open page. They're never sent or stored, and an activity for any age passes every age filter.
 - A lead teacher can retire an activity and bring it back. It's left out of the ranking meanwhile, and keeps its reviews and its title. It can still be reviewed from its own screen, since a session may have been under way.
@@ -64,7 +67,7 @@ None.
 - Until a session is answered, its minutes and ending can be corrected, or it can be discarded after confirming. One tap answers it, once it has minutes. It's then "Waiting to send", is sent within a minute of the open app having a network, and is dated when it's saved.
 - A session is saved even if its activity has been renamed or retired. If that was deleted, the session says so, can only be discarded, and holds up no other.
 - The ordinary review form never takes a timed session as its own. It says when the chosen activity has one waiting.
-- With no network, an open page can still start, read the steps, stop and answer. Find shows the last ranking that it loaded, under the minutes that it was for, and says that it may be out of date.
+- With no network, an open page can still start, read the steps, stop and answer. Find shows the last ranking that it loaded, with its counts and its order, under the minutes that it was for, and says that it may be out of date.
 - If a timer is running or the list isn't empty, Sign out says how many sessions would be lost, and asks first. Confirming erases them, even with no network. The button that follows choosing a password asks too, if a colleague is signed in there. A teacher who chooses a new password for themselves keeps their sessions.
 - A timer from before there was a list keeps running, or is on the list if it had been stopped, unless its review was saved. Its stopping time is worked out from its minutes. If it had none, the list shows when it started.
 - On a phone, the list leaves room for the ranking, no notice covers the bottom bar, and each of My reviews takes three lines at most, so a long title is cut off there.
