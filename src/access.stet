@@ -39,7 +39,20 @@ pub fn sessions(db: State, _user: User, activity_id: Str) -> List<Session> {
   reviews_of(db, activity_id).map(it => it.1.session)
 }
 
-// The same, each with its author's id.
+// The same, and then those of them that the user reviewed.
+pub fn all_and_own_sessions(
+  db: State,
+  user: User,
+  activity_id: Str,
+) -> (List<Session>, List<Session>) {
+  found = reviews_of(db, activity_id)
+  (
+    found.map(it => it.1.session),
+    found.filter(it => it.1.author_id == user.id).map(it => it.1.session),
+  )
+}
+
+// Every session, each with its author's id.
 pub fn authored_sessions(db: State, _user: User, activity_id: Str) -> List<(Text, Session)> {
   reviews_of(db, activity_id).map(((_, review)) => (review.author_id, review.session))
 }

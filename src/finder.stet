@@ -9,7 +9,8 @@ import ./access
 import ./ranking { Entry, History }
 import ./state { State }
 
-// `record` is of the sessions that were short enough, and `shortest_session` is of them all.
+// `record` is of the sessions that were short enough, and `own_worthwhile` is how many of its
+// worthwhile ones were the user's. `shortest_session` is of all the activity's sessions.
 pub data Suggestion {
   key id: Text,
   title: Text,
@@ -17,6 +18,7 @@ pub data Suggestion {
   ages: Ages,
   materials: Text,
   record: Record,
+  own_worthwhile: Size,
   shortest_session: Minutes?,
 }
 
@@ -87,10 +89,10 @@ fn fetch(user: User, db: State) -> (List<History>, Map<Text, Listing>) {
     }
 
     if activity.is_retired { continue }
-    sessions = access.sessions(db, user, id)
+    (sessions, own_sessions) = access.all_and_own_sessions(db, user, id)
     shortest_session = sessions.map(it => it.minutes).min()
     listings[id] = Listing { details: activity.details, shortest_session }
-    histories.push(History { id, sessions })
+    histories.push(History { id, sessions, own_sessions })
   }
 
   prove every id: Text {
@@ -121,6 +123,7 @@ fn describe(entries: [Entry], listings: Map<Text, Listing>) -> List<Suggestion> 
       ages,
       materials,
       record: entry.record,
+      own_worthwhile: entry.own_worthwhile,
       shortest_session: listing.shortest_session,
     }
   })

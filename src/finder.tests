@@ -36,7 +36,9 @@ test "the ranking counts everyone's sessions that were short enough, and no othe
     expect tab.attribute(css("#went-well li:nth-child(2) .bar rect"), "width") == "66%"
     expect tab.count(css(".score .badge")) == 2
     expect tab.texts(css(".facts li")) == [
+      "Worked for you once",
       "Worthwhile in as little as 4 min",
+      "Worked for you once",
       "Worthwhile in as little as 6 min",
       "When interrupted, 1 of 2 worthwhile",
       "When interrupted, 0 of 1 worthwhile",

@@ -1,13 +1,14 @@
 // Ranks activities for the time that a teacher has. This knows nothing of the store, or of who is
 // asking.
 import ../share/session { Minutes, Session }
-import ../share/tally { Record, expected_record, short_enough }
+import ../share/tally { Record, Tally, expected_record, short_enough }
 
-// An activity's id, and all of its sessions.
-pub data History { id: Text, sessions: List<Session> }
+// An activity's id, all of its sessions, and those of them that are the teacher's own.
+pub data History { id: Text, sessions: List<Session>, own_sessions: List<Session> }
 
-// An activity's id, and how its sessions that were short enough went.
-pub data Entry { id: Text, record: Record }
+// An activity's id, how its sessions that were short enough went, and how many of the worthwhile
+// ones among those were the teacher's own.
+pub data Entry { id: Text, record: Record, own_worthwhile: Size }
 
 // The first two lists have the best first. Entries that tie keep the order that they came in.
 pub data Ranking { went_well: List<Entry>, went_badly: List<Entry>, untried: List<Entry> }
@@ -49,7 +50,11 @@ pub fn rank(histories: [History], available: Minutes) -> Ranking {
 fn entry_for(history: History, available: Minutes) -> Entry {
   claim result == expected_entry(history, available)
 
-  Entry { id: history.id, record: Record.of(short_enough(history.sessions, available)) }
+  Entry {
+    id: history.id,
+    record: Record.of(short_enough(history.sessions, available)),
+    own_worthwhile: Tally.of(short_enough(history.own_sessions, available)).worthwhile,
+  }
 }
 
 fn best_first(take entries: List<Entry>) -> List<Entry> {
@@ -65,7 +70,9 @@ fn best_first(take entries: List<Entry>) -> List<Entry> {
 
 pub spec fn expected_entry(history: History, available: Int) -> Entry {
   counted = history.sessions.filter(it => it.minutes <= available)
-  Entry { id: history.id, record: expected_record(counted) }
+  own_worthwhile =
+    history.own_sessions.count(it => it.minutes <= available and it.verdict == :worthwhile)
+  Entry { id: history.id, record: expected_record(counted), own_worthwhile }
 }
 
 spec fn is_best_first(entries: [Entry]) -> Bool {

@@ -1,6 +1,8 @@
 import ./reviews { bad, good }
 
-fn history(id: Str, sessions: [Session]) -> History { History { id, sessions } }
+fn history(id: Str, colleagues: [Session], own: [Session] = []) -> History {
+  History { id, sessions: colleagues + own, own_sessions: own }
+}
 
 // The ids of those that went well, those that went badly, and those that are untried.
 fn outline(histories: [History], available: Minutes) -> Text {

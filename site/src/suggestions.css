@@ -39,6 +39,7 @@ h3 a:hover { text-decoration: underline }
 .facts { gap: 0.125rem; margin-top: 0.25rem }
 .facts li { display: flex; gap: 0.375em }
 .facts :global(svg) { flex: none; margin-top: 0.2em }
+.own { font-weight: 500 }
 
 .score { --tone: var(--worthwhile); display: grid; gap: 0.25rem; justify-items: end }
 .score.poor { --tone: var(--not-worthwhile) }

@@ -57,6 +57,14 @@ view Facts(suggestion: Suggestion) {
   live interrupted = suggestion.record.interrupted
 
   <ul class="facts">
+    if suggestion.own_worthwhile > 0 {
+      times = if suggestion.own_worthwhile == 1 {
+        "once"
+      } else {
+        "{suggestion.own_worthwhile} times"
+      }
+      <li class="own"><Icon name={icons.user_check}/>"Worked for you {times}"</li>
+    }
     if suggestion.record.quickest_worthwhile is some(minutes) {
       <li><Icon name={icons.zap}/>"Worthwhile in as little as {minutes} min"</li>
     }
