@@ -10,7 +10,8 @@ pub data History { id: Text, sessions: List<Session>, own_sessions: List<Session
 // ones among those were the teacher's own.
 pub data Entry { id: Text, record: Record, own_worthwhile: Size }
 
-// The first two lists have the best first. Entries that tie keep the order that they came in.
+// The first two lists have the best first. Of entries whose records tie, the one that has worked
+// for the teacher more often comes first, and otherwise they keep the order that they came in.
 pub data Ranking { went_well: List<Entry>, went_badly: List<Entry>, untried: List<Entry> }
 
 pub fn rank(histories: [History], available: Minutes) -> Ranking {
@@ -61,8 +62,14 @@ fn best_first(take entries: List<Entry>) -> List<Entry> {
   require entries.all(it => it.record.overall.total > 0)
   claim is_permutation(result, old entries) and is_best_first(result)
 
-  entries.sort_with((a, b) => a.record.overall.beats(b.record.overall))
+  entries.sort_with((a, b) => a.comes_before(b))
   entries
+}
+
+// The teacher's own count matters only if neither record beats the other.
+fn Entry.comes_before(self, other: Entry) -> Bool {
+  if @record.overall.beats(other.record.overall) { return true }
+  not other.record.overall.beats(@record.overall) and @own_worthwhile > other.own_worthwhile
 }
 
 // ## What the claims mean

@@ -48,4 +48,30 @@ test "a full tie keeps the order given, and an interruption doesn't break it" {
   expect outline([cut_short, calm], 5) == "cut calm /  / "
 }
 
+test "the teacher's own count doesn't outweigh more evidence, whether that's good or bad" {
+  histories = [
+    history("good-own", [], own: [good(5)]),
+    history("good-twice", [good(5), good(5)]),
+    history("bad-own", [bad(5), bad(5), bad(5), bad(5)], own: [good(5), good(5)]),
+    history("bad-less", [good(5), bad(5), bad(5)]),
+  ]
+
+  expect outline(histories, 10) == "good-twice good-own / bad-less bad-own / "
+}
+
+test "a teacher's own bad sessions take nothing off their count" {
+  histories = [
+    history("theirs", [good(5), good(5), bad(5), bad(5)]),
+    history("own", [good(5)], own: [good(5), bad(5), bad(5)]),
+  ]
+
+  expect outline(histories, 10) == "own theirs /  / "
+}
+
+test "a teacher's own longer sessions settle no tie, even among the untried" {
+  histories = [history("theirs", [good(5)]), history("own", [good(5)], own: [good(11)])]
+  expect outline(histories, 4) == " /  / theirs own"
+  expect outline(histories, 10) == "theirs own /  / "
+}
+
 expect outline([], 10) == " /  / "

@@ -1,6 +1,6 @@
 // Scenes of how Find shows what has worked for the teacher who is looking.
-import test_tabs { BrowserTab, css }
-import server/scenarios { TestClient }
+import test_tabs { BrowserTab, css, role }
+import server/scenarios { TestClient, becomes_true }
 import ./activities { add_activity }
 import ./main { play }
 import ./people { invited }
@@ -31,6 +31,43 @@ fn title_and_count(tab: BrowserTab, row: Str) -> Text {
 
 fn figures(tab: BrowserTab) -> List<Text> { tab.texts(css(".score small")) }
 
+// Atlas has one worthwhile review, by Bo, and Haiku has one, by Ann.
+fn teachers_with_a_tie() -> Teachers {
+  staff = teachers()
+  review(staff.bo, add_activity(staff.lee, "Atlas"), [good(5)])
+  review(staff.ann, add_activity(staff.lee, "Haiku"), [good(5)])
+  staff
+}
+
+// Case 1.
+test "of two activities that tie, each teacher gets their own first" with scenarios, test_tabs {
+  play(() => {
+    Teachers { ann, bo, lee } = teachers_with_a_tie()
+    tabs = [ann, bo, lee].map(it => it.open_tab("/"))
+    expect tabs.map(tab => ranking(tab))
+      == ["Haiku (once), Atlas /  / ", "Atlas (once), Haiku /  / ", "Atlas, Haiku /  / "]
+    for tab in tabs {
+      expect figures(tab) == ["1 of 1 worthwhile", "1 of 1 worthwhile"]
+    }
+  })
+}
+
+// Case 2.
+test "the higher count comes first, and an interrupted session counts" with scenarios, test_tabs {
+  play(() => {
+    Teachers { ann, bo, lee } = teachers()
+    (atlas, chess, haiku) =
+      (add_activity(lee, "Atlas"), add_activity(lee, "Chess"), add_activity(lee, "Haiku"))
+    review(ann, chess, [good(5)])
+    review(ann, haiku, [good(5), good(3, :interrupted)])
+    review(bo, atlas, [good(5), good(5), good(5)])
+    review(bo, chess, [good(5), good(5)])
+    review(bo, haiku, [good(5)])
+    expect ranking(ann.open_tab("/")) == "Haiku (2 times), Chess (once), Atlas /  / "
+    expect ranking(bo.open_tab("/")) == "Atlas (3 times), Chess (2 times), Haiku (once) /  / "
+  })
+}
+
 // Case 3.
 test "each teacher sees their own counts, which don't outweigh a better record"
     with scenarios, test_tabs {
@@ -49,6 +86,47 @@ test "each teacher sees their own counts, which don't outweigh a better record"
     for tab in tabs {
       expect figures(tab) == ["2 of 2 worthwhile", "1 of 1 worthwhile", "3 of 4 worthwhile"]
     }
+  })
+}
+
+// Case 4.
+test "a count settles a tie at exactly half, and among those that went badly"
+    with scenarios, test_tabs {
+  play(() => {
+    Teachers { ann, bo, lee } = teachers()
+    review(bo, add_activity(lee, "Atlas"), [good(5), good(5), bad(5), bad(5)])
+    review(bo, add_activity(lee, "Chess"), [good(5), bad(5), bad(5)])
+    review(ann, add_activity(lee, "Haiku"), [good(5), bad(5)])
+    review(ann, add_activity(lee, "Dice"), [good(5), bad(5), bad(5)])
+    expect ranking(ann.open_tab("/")) == "Haiku (once), Atlas / Dice (once), Chess / "
+    expect ranking(lee.open_tab("/")) == "Atlas, Haiku / Chess, Dice / "
+  })
+}
+
+// Case 5.
+test "a count follows an edit and a deletion, in a tab that stays on Find too"
+    with scenarios, test_tabs {
+  play(() => {
+    Teachers { ann, .. } = teachers_with_a_tie()
+    (tab, other) = (ann.open_tab("/"), ann.open_tab("/"))
+    for (verdict, expected) in [
+      ("Not worthwhile", "Atlas / Haiku / "),
+      ("Worthwhile", "Haiku (once), Atlas /  / "),
+    ] {
+      tab.click("My reviews")
+      tab.click("Edit your 5-minute review of Haiku")
+      tab.click(role(:radio, verdict))
+      tab.click("Save")
+      tab.click("Find")
+      expect ranking(tab) == expected and becomes_true(15s, () => ranking(other) == expected)
+    }
+
+    tab.click("My reviews")
+    tab.click("Delete your 5-minute review of Haiku")
+    tab.click("Delete")
+    tab.click("Find")
+    expect ranking(tab) == "Atlas /  / Haiku"
+    expect becomes_true(15s, () => ranking(other) == "Atlas /  / Haiku")
   })
 }
 
