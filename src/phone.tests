@@ -3,7 +3,7 @@ import test_tabs { BoundingBox, css }
 import server/scenarios { wait }
 import ./activities { add_activity }
 import ./main { play }
-import ./reviews { bad, review }
+import ./reviews { bad, good, review }
 import ./timing { Ward, in_session, time, to_review, ward }
 
 fn bottom(box: BoundingBox) -> F64 { box.y + box.height }
@@ -54,6 +54,22 @@ test "on a phone, each of My reviews takes three lines" with scenarios, test_tab
       expect [minutes, ending].all(it => verdict.y <= it.y and bottom(it) <= bottom(verdict))
       expect bottom(buttons) <= verdict.y and not buttons.overlaps(tab.bounding_box(css("tbody a")))
       expect not tab.overflows_horizontally(css("html, .own-reviews"))
+    }
+  })
+}
+
+test "on a phone, a teacher's count adds one line to an activity" with scenarios, test_tabs {
+  set_time_limit(3m)
+  play(() => {
+    Ward { ann, lee, chess_id, .. } = ward()
+    review(ann, chess_id, List.filled(100, good(5)))
+    (own, others) = (ann.open_tab("/"), lee.open_tab("/"))
+    chess = css(".ranked > li:first-child")
+    for width in [320, 390, 740] {
+      for tab in [own, others] { tab.resize(width, 740) }
+      expect own.has_text(chess, "Worked for you 100 times")
+      expect 0.0 < own.bounding_box(chess).height - others.bounding_box(chess).height < 30.0
+      expect not own.overflows_horizontally(css("html"))
     }
   })
 }

@@ -1,10 +1,13 @@
 // Scenes of how Find shows what has worked for the teacher who is looking.
-import test_tabs { BrowserTab, css, role }
-import server/scenarios { TestClient, becomes_true }
+import test_tabs { BrowserTab, css, open_tab, role }
+import server/scenarios { TestClient, becomes_true, move_clock, wait }
+import ./account { sign_in_by_form }
 import ./activities { add_activity }
+import ./finder { out_of_date }
 import ./main { play }
 import ./people { invited }
 import ./reviews { bad, good, review }
+import ./timing { answer, is_cleared_within_a_minute, time }
 
 data Teachers { ann: TestClient, bo: TestClient, lee: TestClient }
 
@@ -140,5 +143,82 @@ test "a count leaves out sessions that took longer than the teacher has" with sc
     expect ranking(tab) == "Haiku (2 times) /  / "
     tab.click("5 minutes")
     expect ranking(tab) == " /  / Haiku"
+  })
+}
+
+// ## With no network, and on a shared device
+
+// Case 6.
+test "a timed session counts only once its answer has been saved" with scenarios, test_tabs {
+  play(() => {
+    Teachers { ann, bo, lee } = teachers()
+    review(bo, add_activity(lee, "Atlas"), [good(5), good(5)])
+    review(bo, add_activity(lee, "Haiku"), [good(5)])
+    tab = ann.open_tab("/")
+    tab.set_network(:offline)
+    time(tab, "Haiku", 3m + 59s)
+    expect ranking(tab) == "Atlas, Haiku /  / "
+    answer(tab, 1, "Worthwhile")
+    wait(1m)
+    expect ranking(tab) == "Atlas, Haiku /  / "
+
+    tab.set_network(:ok)
+    expect is_cleared_within_a_minute(tab)
+    expect becomes_true(15s, () => ranking(tab) == "Haiku (once), Atlas /  / ")
+    expect figures(tab) == ["2 of 2 worthwhile", "2 of 2 worthwhile"]
+  })
+}
+
+// Ann has Find open on the ward's tablet.
+fn anns_tablet() -> BrowserTab {
+  _ = teachers_with_a_tie()
+  tablet = open_tab("/")
+  sign_in_by_form(tablet, "ann", "a-password")
+  expect ranking(tablet) == "Haiku (once), Atlas /  / "
+  tablet
+}
+
+// Case 7.
+test "the last ranking keeps its counts and its order, but not for the next person"
+    with scenarios, test_tabs {
+  play(() => {
+    tablet = anns_tablet()
+    tablet.set_network(:offline)
+    tablet.click("Activities")
+    wait(1m)
+    expect tablet.is_visible("The server can't be reached. Please try again.")
+    tablet.click("Find")
+    expect ranking(tablet) == "Haiku (once), Atlas /  / " and out_of_date(tablet).size == 1
+
+    tablet.set_network(:ok)
+    tablet.click("Your account")
+    tablet.click("Sign out")
+    sign_in_by_form(tablet, "lee", "a-password")
+    expect ranking(tablet) == "Atlas, Haiku /  / "
+  })
+}
+
+test "a sign-out with no network takes the counts from every tab" with scenarios, test_tabs {
+  play(() => {
+    (tablet, other_tab) = (anns_tablet(), open_tab("/"))
+    for tab in [tablet, other_tab] { tab.set_network(:offline) }
+    tablet.click("Your account")
+    tablet.click("Sign out")
+    wait(5s)
+    for tab in [tablet, other_tab] { expect not tab.screen().contains("Worked for you") }
+  })
+}
+
+test "if a sign-in ends by itself, a colleague who signs in there gets their own ranking"
+    with scenarios, test_tabs {
+  play(() => {
+    (tablet, other_tab) = (anns_tablet(), open_tab("/"))
+    move_clock(31 * 24h)
+    wait(1m)
+    expect tablet.is_visible("Your session has ended.")
+    expect not tablet.is_visible("Worked for you once")
+
+    sign_in_by_form(tablet, "bo", "a-password")
+    for tab in [tablet, other_tab] { expect ranking(tab) == "Atlas (once), Haiku /  / " }
   })
 }
