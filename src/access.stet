@@ -45,6 +45,9 @@ pub fn all_and_own_sessions(
   user: User,
   activity_id: Str,
 ) -> (List<Session>, List<Session>) {
+  claim result.0 == saved_sessions(db, activity_id)
+  claim result.1 == saved_sessions_by(db, user.id, activity_id)
+
   found = reviews_of(db, activity_id)
   (
     found.map(it => it.1.session),
@@ -136,6 +139,10 @@ pub spec fn saved_reviews(db: State, activity_id: Str) -> List<(Text, Review)> {
 
 pub spec fn saved_sessions(db: State, activity_id: Str) -> List<Session> {
   saved_reviews(db, activity_id).map(it => it.1.session)
+}
+
+pub spec fn saved_sessions_by(db: State, author_id: Str, activity_id: Str) -> List<Session> {
+  saved_reviews(db, activity_id).filter(it => it.1.author_id == author_id).map(it => it.1.session)
 }
 
 pub spec fn overrules_admin(staff: Staff, db: State, member: Member?) -> Bool {

@@ -40,9 +40,15 @@ export query suggest(user: User, db: State, available: Minutes) -> Suggestions {
   // Each comes with its own description, and the figures of its own saved reviews.
   claim succeeds and everything(result).all(it => is_true_to_store(it, db, available))
 
-  // Those figures decide its group, and its place in the group.
+  // Its count is of the user's own reviews, and of nobody else's.
+  claim succeeds
+    and everything(result)
+      .all(it => it.own_worthwhile == times_worked_for(user, db, it.id, available))
+
+  // The figures decide its group and its place in the group, and the count only settles a tie.
   claim succeeds and is_grouped(result)
   claim succeeds and is_best_first(result.went_well) and is_best_first(result.went_badly)
+  claim succeeds and are_ties_settled(result.went_well) and are_ties_settled(result.went_badly)
 
   (histories, listings) = fetch(user, db)
   ranked = ranking.rank(histories, available)
@@ -51,8 +57,8 @@ export query suggest(user: User, db: State, available: Minutes) -> Suggestions {
   spec entries = ranked.went_well + ranked.went_badly + ranked.untried
   spec unranked = histories.map(it => ranking.expected_entry(it, available))
   prove entries.all(it => is_listed(listings, db, it.id))
-  prove unranked.all(it => has_true_record(it, db, available))
-  proof permutation_all(entries, unranked, it => has_true_record(it, db, available))
+  prove unranked.all(it => has_true_figures(it, user, db, available))
+  proof permutation_all(entries, unranked, it => has_true_figures(it, user, db, available))
 
   Suggestions {
     available,
@@ -71,7 +77,7 @@ fn fetch(user: User, db: State) -> (List<History>, Map<Text, Listing>) {
   claim result.0.map(it => it.id)
     == access.activities(db, user).filter(it => not it.1.is_retired).map(it => it.0)
   claim every it in result.0 {
-    it.sessions == access.saved_sessions(db, it.id) and is_listed(result.1, db, it.id)
+    is_true_history(it, user, db) and is_listed(result.1, db, it.id)
   }
 
   var histories = List<History>(), listings = Map<Text, Listing>()
@@ -85,7 +91,7 @@ fn fetch(user: User, db: State) -> (List<History>, Map<Text, Listing>) {
     invariant histories.map(it => it.id)
       == all[..done].filter(it => not it.1.is_retired).map(it => it.0)
     invariant every it in histories {
-      it.sessions == access.saved_sessions(db, it.id) and is_listed(listings, db, it.id)
+      is_true_history(it, user, db) and is_listed(listings, db, it.id)
     }
 
     if activity.is_retired { continue }

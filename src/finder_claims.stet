@@ -20,6 +20,11 @@ spec fn is_true_to_store(shown: Suggestion, db: State, available: Int) -> Bool {
     and shown.shortest_session == sessions.map(it => it.minutes).min()
 }
 
+spec fn times_worked_for(user: User, db: State, id: Str, available: Int) -> Int {
+  access.saved_sessions_by(db, user.id, id)
+    .count(it => it.minutes <= available and it.verdict == :worthwhile)
+}
+
 spec fn is_grouped(found: Suggestions) -> Bool {
   found.untried.all(it => it.record.overall.total == 0)
     and found.went_badly.all(it => 2 * it.record.overall.worthwhile < it.record.overall.total)
@@ -30,6 +35,21 @@ spec fn is_best_first(group: [Suggestion]) -> Bool {
   every i in 1..group.size {
     (above, below) = (group[i - 1].record.overall, group[i].record.overall)
     above.worthwhile * below.total >= below.worthwhile * above.total
+  }
+}
+
+// At the same share, more sessions put a good activity higher and a bad one lower. The teacher's
+// count decides only where that doesn't: at exactly half, or with as many sessions.
+spec fn are_ties_settled(group: [Suggestion]) -> Bool {
+  every i in 1..group.size {
+    (above, below) = (group[i - 1].record.overall, group[i].record.overall)
+    if above.worthwhile * below.total == below.worthwhile * above.total {
+      if 2 * above.worthwhile == above.total or above.total == below.total {
+        group[i - 1].own_worthwhile >= group[i].own_worthwhile
+      } else {
+        (above.total > below.total) == (2 * above.worthwhile > above.total)
+      }
+    }
   }
 }
 
@@ -61,8 +81,24 @@ pub proof fn no_group_misleads(user: User, db: State, available: Minutes) {
   }
 }
 
+// They're never told that an activity has worked for them on the strength of a colleague's session,
+// or of one that they haven't time for now.
+pub proof fn no_count_misleads(user: User, db: State, available: Minutes) {
+  claim if suggest(user, db, available) returns found {
+    every shown in everything(found) {
+      (shown.own_worthwhile > 0) == db.reviews.entries().any(
+        ((_, review)) => review.author_id == user.id
+          and review.activity_id == shown.id
+          and review.session.verdict == :worthwhile
+          and review.session.minutes <= available
+      )
+    }
+  }
+}
+
 // If two stores differ only in sessions that took longer than a teacher has, they get the same
-// groups, in the same order, with the same figures. So such a session can't even break a tie.
+// groups, in the same order, with the same figures and counts. So such a session can't even break a
+// tie, though it's their own.
 pub proof fn longer_sessions_change_nothing(
   user: User,
   this: State,
@@ -72,7 +108,9 @@ pub proof fn longer_sessions_change_nothing(
   require identical(this.activities, that.activities)
   require every id: Text {
     access.saved_sessions(this, id).filter(it => it.minutes <= available)
-      == access.saved_sessions(that, id).filter(it => it.minutes <= available)
+        == access.saved_sessions(that, id).filter(it => it.minutes <= available)
+      and access.saved_sessions_by(this, user.id, id).filter(it => it.minutes <= available)
+        == access.saved_sessions_by(that, user.id, id).filter(it => it.minutes <= available)
   }
 
   claim if suggest(user, this, available) returns one
@@ -91,7 +129,9 @@ pub proof fn longer_sessions_change_nothing(
 
 spec fn are_ranked_alike(these: [Suggestion], those: [Suggestion]) -> Bool {
   these.size == those.size and every i in 0..these.size {
-    these[i].id == those[i].id and these[i].record == those[i].record
+    these[i].id == those[i].id
+      and these[i].record == those[i].record
+      and these[i].own_worthwhile == those[i].own_worthwhile
   }
 }
 
@@ -107,6 +147,7 @@ spec fn is_description(shown: Suggestion, entry: Entry, listings: Map<Text, List
   listing = listings.get(entry.id) else return false
   shown.id == entry.id
     and shown.record == entry.record
+    and shown.own_worthwhile == entry.own_worthwhile
     and shown.title == listing.details.title
     and shown.subject == listing.details.subject
     and shown.ages == listing.details.ages
@@ -114,10 +155,16 @@ spec fn is_description(shown: Suggestion, entry: Entry, listings: Map<Text, List
     and shown.shortest_session == listing.shortest_session
 }
 
-spec fn has_true_record(entry: Entry, db: State, available: Int) -> Bool {
+spec fn is_true_history(history: History, user: User, db: State) -> Bool {
+  history.sessions == access.saved_sessions(db, history.id)
+    and history.own_sessions == access.saved_sessions_by(db, user.id, history.id)
+}
+
+spec fn has_true_figures(entry: Entry, user: User, db: State, available: Int) -> Bool {
   sessions = access.saved_sessions(db, entry.id)
   sessions.size <= Size.max_items()
     and entry.record == expected_record(sessions.filter(it => it.minutes <= available))
+    and entry.own_worthwhile == times_worked_for(user, db, entry.id, available)
 }
 
 proof fn has_good_session(sessions: [Session], available: Int) {

@@ -36,8 +36,9 @@ pub fn rank(histories: [History], available: Minutes) -> Ranking {
       == histories.count(it => it.id == id)
   }
 
-  // No activity comes before one that was worthwhile more often.
+  // No activity comes before one that was worthwhile more often, whatever the teacher's own count.
   claim is_best_first(result.went_well) and is_best_first(result.went_badly)
+  claim are_ties_settled(result.went_well) and are_ties_settled(result.went_badly)
 
   entries = histories.map(history => entry_for(history, available))
   prove entries == expected
@@ -60,7 +61,7 @@ fn entry_for(history: History, available: Minutes) -> Entry {
 
 fn best_first(take entries: List<Entry>) -> List<Entry> {
   require entries.all(it => it.record.overall.total > 0)
-  claim is_permutation(result, old entries) and is_best_first(result)
+  claim is_permutation(result, old entries) and is_best_first(result) and are_ties_settled(result)
 
   entries.sort_with((a, b) => a.comes_before(b))
   entries
@@ -89,6 +90,17 @@ spec fn is_best_first(entries: [Entry]) -> Bool {
   }
 }
 
+// At the same share, the weight of evidence decides, and only then the teacher's own count.
+spec fn are_ties_settled(entries: [Entry]) -> Bool {
+  every i in 1..entries.size {
+    (above, below) = (entries[i - 1].record.overall, entries[i].record.overall)
+    if above.worthwhile * below.total == below.worthwhile * above.total {
+      (2 * above.worthwhile - above.total, entries[i - 1].own_worthwhile)
+        >= (2 * below.worthwhile - below.total, entries[i].own_worthwhile)
+    }
+  }
+}
+
 // Nobody is steered to an activity by a session that took more time than they have. If two sets of
 // histories differ only in such sessions, they're ranked just the same.
 pub proof fn longer_sessions_change_nothing(
@@ -101,6 +113,8 @@ pub proof fn longer_sessions_change_nothing(
     these[i].id == those[i].id
       and these[i].sessions.filter(it => it.minutes <= available)
         == those[i].sessions.filter(it => it.minutes <= available)
+      and these[i].own_sessions.filter(it => it.minutes <= available)
+        == those[i].own_sessions.filter(it => it.minutes <= available)
   }
 
   claim rank(these, available) == rank(those, available)
