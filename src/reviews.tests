@@ -119,6 +119,7 @@ test "reviews that are sent at the same time all count, each for its own author"
     _ = tasks.map_index(3, i => teachers[i].post_call(Server.reviews.add(id, good(i + 1))))
     for i, teacher in teachers { expect own_sessions(teacher) == [good(i + 1)] }
     expect teachers[0].send(Server.finder.suggest(5)).went_well[0].record.overall.total == 3
+    expect teachers.all(it => it.send(Server.finder.suggest(5)).went_well[0].own_worthwhile == 1)
   })
 }
 

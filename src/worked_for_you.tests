@@ -133,6 +133,21 @@ test "a count follows an edit and a deletion, in a tab that stays on Find too"
   })
 }
 
+test "with the same count the title decides, however many activities tie" with scenarios {
+  play(() => {
+    Teachers { ann, bo, lee } = teachers()
+    titles = List.filled_by(24, i => "Puzzle {i.zero_pad(2)}")
+    for i, title in reverse titles {
+      review(if i % 2 == 0 { bo } else { ann }, add_activity(lee, title), [good(5)])
+    }
+
+    (bos, anns) = (titles.chunks(2).map(it => copy it[0]), titles.chunks(2).map(it => copy it[1]))
+    for (teacher, expected) in [(ann, anns + bos), (bo, bos + anns), (lee, titles)] {
+      expect teacher.send(Server.finder.suggest(10)).went_well.map(it => it.title) == expected
+    }
+  })
+}
+
 test "a count leaves out sessions that took longer than the teacher has" with scenarios, test_tabs {
   play(() => {
     Teachers { ann, lee, .. } = teachers()
