@@ -1,6 +1,6 @@
 # Lessons That Survive Interruption
 
-A web app for bedside teachers at a children's hospital, whose lessons are often cut short. A teacher enters the minutes that they have, and it ranks activities by how often sessions that short or shorter were worthwhile. They can time a whole round of sessions, even with no network, and answer each later with one tap. Each activity has a chart of how long it takes to become worthwhile. A lead teacher keeps the list and invites colleagues.
+A web app for bedside teachers at a children's hospital, whose lessons are often cut short. A teacher enters the minutes that they have, and it ranks activities by how often sessions that short or shorter were worthwhile. It says which have worked for that teacher in that time, and puts those first in a tie. They can time a whole round of sessions, even with no network, and answer each later with one tap. Each activity has a chart of how long it takes to become worthwhile. A lead teacher keeps the list and invites colleagues.
 
     ADMIN_EMAIL=you@example.com ADMIN_PASSWORD='a long password' stet run --watch
 
@@ -30,7 +30,9 @@ The proofs take Stet's store on trust, and say nothing of a call that panics or 
 - **Every activity that isn't retired is listed exactly once,** and nothing else is.
 - **The figures beside it are those of all its saved reviews that were short enough,** and of no others. The exception is an activity's shortest session, which is of them all.
 - **It's untried if it has no session short enough,** went badly if fewer than half of those were worthwhile, and otherwise went well. Within a group, none comes before one that was worthwhile more often.
-- **Sessions longer than the time available make no difference** to the groups or their order, even in a tie.
+- **Its "Worked for you" count is of that teacher's own saved reviews** of it that were worthwhile and short enough, and of no others.
+- **A count settles only a tie.** At the same share, more sessions put a good activity higher and a bad one lower. Only at exactly half, or with as many sessions, does the higher count come first.
+- **Sessions longer than the time available make no difference** to the groups, their order or the counts, even in a tie, and even if they're the teacher's own.
 
 **Of the mutations that change an account.** The compiler checks that no other code of the app's disables, enables, gives a role, invites or withdraws. What Stet's library then does to sign-ins and links is only tested.
 - **Disabling someone, or giving them a lower role, withdraws every invitation that's recorded as theirs,** and frees those names. Other invitations, other names and all reviews stay as they were. Enabling or promoting someone changes no name or review. That an invitation is recorded when it's sent, and struck off when it's accepted, is only tested.
@@ -59,10 +61,11 @@ The proofs take Stet's store on trust, and say nothing of a call that panics or 
 - A visitor is refused by every route but those for joining, signing in or out, and choosing a password.
 - The rest of timed sessions: that they stay on the device, are shared by its tabs, are sent as answered and within a minute, and never pass to the next person there. Drawn rounds in two tabs on a bad network are compared with a plain model. Scenes cover the ticket's cases, a timer from the last release, Find with no network, and the layout on a phone.
 - A session's stopping time isn't sent, since no call has a place for it. One that's answered at once is saved at once, and so is dated about then.
-- Which of two tied activities comes first, and the act of retiring one.
+- That the title decides between tied activities with the same count, and the act of retiring one.
+- The wording of a count, that it takes one line on a phone, that it stays with no network, and that the next person on the device doesn't see it.
 - The rest of invitations and roles. Drawn runs of changes to accounts are compared with a plain model, for who is listed, what's refused and which links work. Scenes cover the confirmation, and data from before senders were kept.
 - Screens that are out of date, people acting at once, lost replies, and crashes.
-- test/busy_year.py sends 10,000 reviews to the built server, kills it, repeats the timed ones, and compares the ranking with one that it works out itself. test/many_invitations.py disables an admin who has sent 10,000 invitations.
+- test/busy_year.py sends two people's 10,000 reviews to the built server, kills it, repeats the timed ones, and compares each person's ranking and counts with those that it works out itself. test/many_invitations.py disables an admin who has sent 10,000 invitations.
 
 The app can't stop a lead teacher from naming a child in an activity's description, though the form asks them not to. A colleague who has the page open sees a review arrive, and whoever runs the server can read when each was written.
 
