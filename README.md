@@ -19,40 +19,44 @@ To shut someone out, disable them under People. That also withdraws their invita
 ## What's proved
 The proofs take Stet's store on trust, and say nothing of a call that panics or never ends.
 
-**Of every mutation,** including any that's added later. The server also checks these at each change. They're about changes, so two titles or names that an earlier release saved may still match.
+**Of every change that the server saves,** even by code that's added later. The server checks these each time too. Two titles or names that an earlier release saved may still match.
 - **Only its author can edit or delete a review,** whatever anyone's role, and a new one is saved under the account that sent it.
-- **Nobody is given a name that a colleague has, and no activity is given another's title.** Deciding which spellings are the same is only tested, and near matches such as "lan" and "Ian" get through. Only a lead teacher or an admin can set someone else's name. That they can't once that person has a review is checked at each change, and isn't proved.
+- **Nobody is given a name that a colleague has, and no activity is given another's title.** Deciding which spellings are the same is only tested, and near matches such as "lan" and "Ian" get through.
+- **Only a lead teacher or an admin can set someone else's name.** Even they can't once that person has a review, but that part is checked at each change, and isn't proved.
 - **A review stays with its activity, and has the time that it was first saved.**
-- **A teacher's timer id is saved at most once,** even if its review is then deleted, unless an earlier release deleted it. That the page sends the right id is only tested, and an untimed session that's entered twice counts twice.
+- **A timed session is saved at most once,** even if its review is then deleted, unless an earlier release deleted it. The server knows a session by a number that the page gives it, and that the page sends the right one is only tested. An untimed session that's entered twice counts twice.
 - **Only a lead teacher or an admin can change the list.** Every review is of an activity on it, and an activity that has reviews is never deleted.
 
-**Of `finder.suggest`,** the query that the page calls for the ranking, from the saved rows to its result.
+**Of the ranking that the server sends to Find** (`finder.suggest`).
 - **Every activity that isn't retired is listed exactly once,** and nothing else is.
 - **The figures beside it are those of all its saved reviews that were short enough,** and of no others. The exception is an activity's shortest session, which is of them all.
-- **It's untried if it has no session short enough,** went badly if fewer than half of those were worthwhile, and otherwise went well. Within a group, none comes before one that was worthwhile more often.
+- **It's untried if it has no session short enough,** went badly if fewer than half of those were worthwhile, and otherwise went well. Within a group, the one with the higher share of worthwhile sessions comes first.
 - **Its "Worked for you" count is of that teacher's own saved reviews** of it that were worthwhile and short enough, and of no others.
 - **A count settles only a tie.** At the same share, more sessions put a good activity higher and a bad one lower. Only at exactly half, or with as many sessions, does the higher count come first.
 - **Sessions longer than the time available make no difference** to the groups, their order or the counts, even in a tie, and even if they're the teacher's own.
 
-**Of the mutations that change an account.** The compiler checks that no other code of the app's disables, enables, gives a role, invites or withdraws. What Stet's library then does to sign-ins and links is only tested.
+**Of the changes that can be made under People.** The compiler checks that no other code of the app's makes them. That a disabled person's sign-in and a withdrawn link then stop working is only tested.
 - **Disabling someone, or giving them a lower role, withdraws every invitation that's recorded as theirs,** and frees those names. Other invitations, other names and all reviews stay as they were. Enabling or promoting someone changes no name or review. That an invitation is recorded when it's sent, and struck off when it's accepted, is only tested.
 - **A lead teacher can't enable, disable again or withdraw someone who counts as disabled by an admin.** That's anyone who is disabled and isn't marked as disabled by a lead teacher. A lead teacher's disabling sets that mark, and an admin's disabling or any enabling clears it. That they can't invite the address again, and that the changes which are allowed go through, is only tested.
 
-**Of `reviews.add_timed`,** to which the page sends an answer.
+**Of how the server takes the answer to a timed session** (`reviews.add_timed`).
 - **The first answer is saved as it was given,** if its activity is still on the list, retired or not. A repeat isn't refused, and changes nothing.
 - **It's refused if it names a colleague as its author,** and nothing is saved.
 - It replies "saved" only if that session has been, and "activity deleted" only if it hasn't and its activity has gone.
 
 **Of the page.** These rest on Stet's model of a page, which is experimental.
-- It forgets an answer only after the server has said that that session is saved, or the teacher has confirmed a question. That leaves out the erasing at a sign-out or a colleague's sign-in.
-- It discards a session only after a confirmation, and signs out without one only if it counted no sessions. The counting, and what each question says, are only tested.
+- When it sends an answer, it takes that session off To review only once the server has said that it's saved.
+- Discard on To review removes a session only after the teacher has confirmed.
+- It asks before signing out, unless it has counted no timed sessions.
+
+**It isn't proved that a waiting session is never lost.** The proofs cover just the three steps above. Counting the sessions, keeping them on the device, discarding a running timer and the words of each question are only tested. [REVIEWS.md](REVIEWS.md) has a case in which sessions are erased with no question, after a forgotten password.
 
 **Of single functions.**
 - A teacher's new review of any activity on the list is accepted, and saved as they gave it, unless it's of a timed session that they've already reviewed. An author's edit is saved as given too, unless they made it on an older version. An edit or a deletion touches no other review.
-- An activity's figures, the counts for its chart and how it went in the time available are those of its saved reviews. Every length of session is in just one column.
+- On an activity's own screen, its figures, the counts for its chart and how it went in the time available are those of its saved reviews. Every length of session is in just one column of the chart. The figures on the Activities list are only tested.
 - The rows for an activity's table have each of its reviews once, under its author's name. Splitting them into pages is only tested.
 - A percentage is rounded down.
-- The timer's elapsed time is rounded up to a whole minute, so a suggested length is never too short. Measuring that time is only tested.
+- The timer's elapsed time is rounded up to a whole minute, so five and a half minutes is offered as 6. Measuring that time is only tested.
 
 ## What's only tested
 - All that the page does with the server's replies, such as filtering and drawing them, and the figures that aren't named above.
