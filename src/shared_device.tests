@@ -3,6 +3,7 @@ import test_tabs { BrowserTab, css, open_tab }
 import extra/data_table { Query }
 import server/scenarios { anonymous, checkpoint, move_clock, wait }
 import ./account { mailed_code, sign_in_by_form, signed_in }
+import ./activities { add_activity }
 import ./evidence
 import ./main { play }
 import ./people { invited }
@@ -98,10 +99,7 @@ test "choosing a new password keeps one's own sessions, and asks about a colleag
     _ = (ward(), invited("bo"))
     (tablet, since, name) = (busy_tablet(), checkpoint(), each("ann", "bo"))
     anonymous().send(Server.reset.send_link("{name}@example.com"))
-    tablet.visit("/reset#{mailed_code(name, since)}")
-    tablet.type("Password", "another-password")
-    tablet.click("Set password")
-    tablet.click("Sign in with it")
+    follow_link(tablet, mailed_code(name, since), "another-password")
     if name == "bo" {
       expect tablet.is_visible(three_would_be_lost)
       tablet.click("Sign out and erase")
@@ -174,6 +172,59 @@ test "a colleague who signs in beside her open tab sees nothing of hers, and gai
     new_tab.click("Sign out")
     sign_in_by_form(new_tab, "ann", "a-password")
     expect_none_there(new_tab, "ann")
+  })
+}
+
+// From the sign-in form, as far as pressing "Sign in with it".
+pub fn choose_new_password(tab: BrowserTab, name: Str, password: Str) {
+  since = checkpoint()
+  tab.click("Forgot your password?")
+  tab.type("Email", "{name}@example.com")
+  tab.click("Send a link")
+  follow_link(tab, mailed_code(name, since), password)
+}
+
+pub fn follow_link(tab: BrowserTab, code: Str, password: Str) {
+  tab.visit("/reset#{code}")
+  tab.type("Password", password)
+  tab.click("Set password")
+  tab.click("Sign in with it")
+}
+
+test "a forgotten password keeps a teacher's sessions, and shows a colleague none of them"
+    with scenarios, test_tabs {
+  set_time_limit(2m)
+  play(() => {
+    Ward { lee, .. } = ward()
+    _ = (invited("bo"), add_activity(lee, "Atlas"))
+    tablet = open_tab("/")
+    sign_in_by_form(tablet, "ann", "a-password")
+    tablet.set_network(:offline)
+    for title in ["Haiku", "Chess"] { time(tablet, title, 30s) }
+    answer(tablet, 1, "Worthwhile")
+    tablet.click("Start Atlas")
+    if each(true, false) {
+      move_clock(31 * 24h)
+    } else {
+      disable(lee, "ann")
+      enable(lee, "ann")
+    }
+
+    tablet.set_network(:ok)
+    wait(1m)
+    name = each("ann", "bo")
+    choose_new_password(tablet, name, "a-password")
+    sign_in_by_form(tablet, name, "a-password")
+    wait(1m)
+    anns = signed_in("ann").send(Server.reviews.mine(Query {})).rows
+    if name == "ann" {
+      expect anns.map(it => (it.title, it.review.session)) == [("Haiku", good(1))]
+      expect to_review(tablet) == ["Chess, 1 min, Finished"]
+      expect tablet.texts(css(".timer .title")) == ["Atlas"]
+    } else {
+      expect_none_there(tablet, "bo")
+      expect anns.is_empty() and own_sessions(signed_in("bo")).is_empty()
+    }
   })
 }
 
