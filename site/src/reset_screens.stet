@@ -3,7 +3,7 @@ import router
 import ../../src/account
 import ../../src/reset
 import ./layout { Field, Lobby }
-import ./sign_out { count_sessions, sign_out }
+import ./sign_out { sign_out }
 
 view ForgotPassword() at "/forgot-password" in Lobby {
   var is_sent = false
@@ -54,15 +54,12 @@ view ChoosePassword() at "/reset" in Lobby {
   }
 }
 
-// Someone else may be signed in on this browser. But if the new password has just ended its owner's
-// sign-in here, a sign-out would erase the sessions that wait for them.
+// A colleague may be signed in on this browser. If nobody is, a sign-out would erase the sessions
+// that wait for whoever was, which a visitor's page can't even count.
 fn go_to_sign_in() {
-  if await count_sessions() > 0 and not await is_signed_in() {
-    router.replace("/")
-    Nav.reload()
-  } else {
-    await sign_out()
-  }
+  if await is_signed_in() { return await sign_out() }
+  router.replace("/")
+  Nav.reload()
 }
 
 fn is_signed_in() -> Bool {
