@@ -1,6 +1,7 @@
 """Drives a real Chromium, for what a scene can't do: kill the browser, or load the built page slowly."""
 import json
 import os
+import select
 import shutil
 import signal
 import subprocess
@@ -35,6 +36,7 @@ class Browser:
         target = self.send("Target.createTarget", url="about:blank")
         self.tab = self.send("Target.attachToTarget", flatten=True, **target)
         self.send("Network.enable")
+        self.send("Page.enable")
 
     def __enter__(self):
         return self
@@ -51,21 +53,31 @@ class Browser:
         """Quits in the usual way, which saves everything."""
         self.tab = {}
         self.send("Browser.close")
-        self.process.wait()
+        self.process.wait(60)
 
-    def send(self, method, **params):
-        """Returns none if the browser refuses, as it may while one page is replacing another."""
+    def post(self, method, **params):
         self.last_id += 1
         command = {"id": self.last_id, "method": method, "params": params, **self.tab}
         self.process.stdin.write(json.dumps(command).encode() + b"\0")
-        while True:
-            while b"\0" not in self.unread:
-                more = self.process.stdout.read(1 << 16)
-                assert more, "Chromium has gone"
-                self.unread += more
-            message, self.unread = self.unread.split(b"\0", 1)
-            if (reply := json.loads(message)).get("id") == self.last_id:
-                return reply.get("result")
+        return self.last_id
+
+    def receive(self):
+        while b"\0" not in self.unread:
+            assert select.select([self.process.stdout], [], [], 60)[0], "Chromium is stuck"
+            more = self.process.stdout.read(1 << 16)
+            assert more, "Chromium has gone"
+            self.unread += more
+        message, self.unread = self.unread.split(b"\0", 1)
+        return json.loads(message)
+
+    def send(self, method, **params):
+        """Returns none if the browser refuses, as it may while one page is replacing another."""
+        id = self.post(method, **params)
+        while (message := self.receive()).get("id") != id:
+            # The browser asks if a page is left in the moment before a session is on disk.
+            if message.get("method") == "Page.javascriptDialogOpening":
+                self.post("Page.handleJavaScriptDialog", accept=True)
+        return message.get("result")
 
     def run(self, script):
         reply = self.send("Runtime.evaluate", expression=script, returnByValue=True, awaitPromise=True)
