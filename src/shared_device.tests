@@ -228,6 +228,24 @@ test "a forgotten password keeps a teacher's sessions, and shows a colleague non
   })
 }
 
+fn has_spare(tab: BrowserTab) -> Bool {
+  tab.stored_keys(:unsent).any(it => it.starts_with("spare/"))
+}
+
+test "the list has a spare copy for just ten minutes after a sign-in" with scenarios, test_tabs {
+  play(() => {
+    _ = ward()
+    var tablet = busy_tablet()
+    expect has_spare(tablet)
+    is_left_open = each(true, false)
+    if not is_left_open { tablet.close() }
+    wait(10m)
+    if not is_left_open { tablet = open_tab("/") }
+    expect not has_spare(tablet)
+    expect_all_there(tablet)
+  })
+}
+
 test "nothing is saved for someone who is disabled" with scenarios, test_tabs {
   play(() => {
     Ward { lee, chess_id, .. } = ward()

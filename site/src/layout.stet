@@ -7,6 +7,7 @@ import widgets/toasts
 import ../../src/account
 import ../../src/activities
 import ./sign_in { SignInAgain }
+import ./spare
 import ./timer { TimerBar }
 import ./to_review { ToReviewButton, ToReviewSheet }
 import ./waiting { CheckUnanswered }
@@ -38,6 +39,8 @@ pub view Shell(children: view()) in Layout {
 
   // Shows what colleagues have done meanwhile.
   task live { await Server.follow_changes() }
+
+  task begin_turn { await spare.begin_turn(@my_id) }
 
   <div class="shell">
     <header>

@@ -1,5 +1,6 @@
 // Signing out erases the timer and the list of sessions to review, so it goes through here.
 import widgets/dialog
+import ./spare
 import ./timer
 import ./waiting
 
@@ -17,6 +18,8 @@ pub fn sign_out() {
         accept: "Sign out and erase",
         is_destructive: true,
       ) {
+    spare.erase()
+
     // This holds with no network, and even if the tab is closed meanwhile.
     Server.sign_out("/")
   }

@@ -7,6 +7,7 @@ import tab
 import ../../share/session { Delivery, Ending, Minutes, Session, TimerId, Verdict }
 import ../../src/activities { Activity }
 import ../../src/reviews
+import ./spare
 
 // It says whose it is, since a colleague may have signed in here by the time that it's sent.
 pub data Answer { author_id: Text, session: Session }
@@ -37,20 +38,27 @@ fn answered_key(id: TimerId) -> Text { "{id}-answered" }
 pub var is_loading = true
 
 // Stet erases an account's records when a colleague signs in, but not in a scene's browser, so this
-// makes sure. That sign-in erases the mark in `:local`, and leaves the one in `:unsent`. With only
-// the first, a browser that was killed before it had saved that would look the same.
+// makes sure. It goes by what the colleague's page wrote, and never by what a crash may have taken.
 task load {
-  mark = "to-review"
-  was_erased = Storage.get(:unsent, mark) is not none and Storage.get(:local, mark) is none
-  if was_erased {
-    await until not @records.is_loading
+  await until not @records.is_loading
+  if await spare.is_turn_over() {
     for key in @records.all.keys() { @records.remove(key) }
     await until @records.is_saved
   }
 
-  for area in [page.StorageArea.local, :unsent] { _ = Storage.set(area, mark, "") }
-  await until not @records.is_loading
   @is_loading = false
+}
+
+pub live by_key = @records.all
+
+// Returns once they're on disk.
+pub fn put_back(lost: Map<Text, Timed>) {
+  await until not @is_loading
+  for key, timed in lost {
+    if not @records.all.has(key) { @records.set(key, timed) }
+  }
+
+  await until @records.is_saved
 }
 
 // Oldest first.
