@@ -30,7 +30,8 @@ claim before waiting.forget(id) {
   waiting.Reviews.add_timed(timer_id: id) returned :saved or dialog.confirm returned true
 }
 
-const config = site.Config {}
+// The network may go at any moment, so no screen's code can be left for a later download.
+const config = site.Config { split_by_screen: false }
 
 // This takes a screen's place if there's no such address, or if a query that the screen awaits is
 // refused.
