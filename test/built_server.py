@@ -10,18 +10,32 @@ PORT = int(os.environ["PORT"])
 PASSWORD = "a-long-enough-password"
 
 
+class Refused(Exception):
+    """Its arguments are the path, the status and the reply."""
+
+
 def request(method, path, body=None, cookie=""):
     headers = {"content-type": "application/json", "origin": f"http://127.0.0.1:{PORT}", "cookie": cookie}
     with closing(http.client.HTTPConnection("127.0.0.1", PORT, timeout=60)) as connection:
         connection.request(method, path, body, headers)
         reply = connection.getresponse()
         text = reply.read()
-    assert reply.status < 300, (path, reply.status, text)
+    if reply.status >= 300:
+        raise Refused(path, reply.status, text)
     return reply, text
 
 
 def call(cookie, name, /, **arguments):
     return json.loads(request("POST", f"/_calls/{name}", json.dumps(arguments), cookie)[1])
+
+
+def refusal(cookie, name, /, **arguments):
+    """Returns why the call was refused, or none if it wasn't."""
+    try:
+        call(cookie, name, **arguments)
+    except Refused as refused:
+        reply = json.loads(refused.args[2])
+        return reply.get("message") or reply["error"]
 
 
 def sign_in(email):
