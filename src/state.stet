@@ -24,6 +24,10 @@ pub NameIndexes is store.Indexes<Text, UserName> {
 // An invitation that's waiting to be accepted. It belongs to whoever sent it last.
 pub data Invitation { sender_id: Text }
 
+// Disabling a sender withdraws all of theirs in one change, so they mustn't be able to make that
+// big.
+pub const max_invitations = 200
+
 pub data InvitationIndexes { sender: store.Index<Text> }
 
 pub InvitationIndexes is store.Indexes<Text, Invitation> {
@@ -139,6 +143,16 @@ pub State is saved_state.Stored {
       invitations.all_new_values(before.invitations, it => it.sender_id, id => id == tx.user_id)
     kept_senders = tx.keeps_rule("nobody can send an invitation as a colleague", is_sender)
     proved require kept_senders
+
+    // An earlier release may have let a sender have more, so this isn't among the invariants.
+    is_within_limit = invitations.all_new_values(
+      before.invitations,
+      it => it.sender_id,
+      id => invitations.count_by(it => it.sender, id) <= max_invitations,
+    )
+
+    kept_limit = tx.keeps_rule("no invitation takes its sender past the limit", is_within_limit)
+    proved require kept_limit
 
     is_list_untouched = activities.all_changes(before.activities, (_, _, _) => false)
     kept_list = tx.keeps_rule(

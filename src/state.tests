@@ -61,6 +61,20 @@ test "nobody can send an invitation as a colleague" {
     == (sender_id == "bo")
 }
 
+test "no invitation takes its sender past the limit" {
+  (waiting, invitee) = (each(199, 200, 201), each("new", "kim's", "0"))
+  var before = State {}
+  before.invitations.insert("kim's", Invitation { sender_id: "kim" })
+  for i in 0..waiting {
+    before.invitations.insert("{i}", Invitation { sender_id: "lee" })
+  }
+
+  var after = copy before, tx = saved_state.fake_tx("lee", today, Role.admin.rank())
+  after.invitations.put(invitee, Invitation { sender_id: "lee" })
+  saved_state.run_rules(before, after, edit tx)
+  expect (tx.broken_rule is none) == (waiting == 199 or invitee == "0")
+}
+
 test "only a lead teacher can change the list of activities" {
   role = each(Role.teacher, Role.lead, Role.admin)
   (rank, is_lead) = (role.rank(), role != :teacher)
