@@ -2,7 +2,6 @@
 import tasks
 import test_tabs
 import server/scenarios { Checkpoint, TestClient, checkpoint, consistently, wait }
-import ./account { mailed_code }
 import ./main { play }
 import ./people { id_of, invited }
 import ./roles { Role }

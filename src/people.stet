@@ -16,7 +16,7 @@ import ./account { UserName }
 import ./account_mail
 import ./roles
 import ./roles { Role }
-import ./state { database, State }
+import ./state { database, max_invitations, State }
 
 // If the role went to whoever joined first, a stranger could take over a new server. If no admin
 // can sign in, a new ADMIN_EMAIL adds another, who can then disable the old ones.
@@ -87,8 +87,19 @@ Invitation is backend.Change {
     member = password_reset.invite(edit tx, @email, members.as_staff(staff), database)
     members.set_role(edit tx, member.id, @role.rank(), members.as_staff(staff), database)
     account.set_name(edit db, member.id, @name)
-    db.invitations.put(member.id, state.Invitation { sender_id: tx.user_id })
+    record_invitation(edit db, tx.user_id, member.id)
   }
+}
+
+fn record_invitation(edit db: State, sender_id: Str, invitee_id: Str) {
+  if db.invitations.get(invitee_id)?.sender_id == sender_id { return }
+  if db.invitations.count_by(it => it.sender, sender_id) >= max_invitations {
+    fail calls.invalid(
+      "You have {max_invitations} invitations waiting. Withdraw one, or wait until one is accepted."
+    )
+  }
+
+  db.invitations.put(invitee_id, state.Invitation { sender_id })
 }
 
 // Removes someone who hasn't accepted, which ends their link and frees their address.

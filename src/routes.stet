@@ -1,4 +1,5 @@
 // The server's routes.
+import system
 import server/backend
 import server/http
 import ./account
@@ -18,13 +19,16 @@ pub fn config() -> http.Config {
   }
 }
 
+// An earlier release let a sender have any number of invitations, and disabling them has to work.
+const for_people = http.Options { memory: system.no_limit, cpu: 60s }
+
 // A file's add_routes serves its queries and mutations.
 pub fn add(edit router: backend.Router) {
   account.add_routes(edit router)
   activities.add_routes(edit router)
   evidence.add_routes(edit router)
   finder.add_routes(edit router)
-  people.add_routes(edit router)
+  router.with(for_people, group => people.add_routes(edit group))
   reset.add_routes(edit router)
   reviews.add_routes(edit router)
   backend.add_sign_out(edit router, database)

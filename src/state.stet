@@ -1,5 +1,6 @@
 // What the server saves, and the rules that it follows. Rows are held in memory, and each change is
 // synced to a log on disk before the reply is sent.
+import system
 import server/members
 import server/private_rows { Private }
 import server/saved_state
@@ -101,6 +102,9 @@ pub const store_options: saved_state.Options = saved_state.Options {
     // the rest.
     top_role: Role.admin.rank(),
   },
+
+  // A disabling withdraws however many invitations an earlier release let its sender have.
+  max_change_bytes: system.no_limit,
 }
 
 pub State is saved_state.Stored {
