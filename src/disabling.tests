@@ -1,7 +1,8 @@
 import tasks
-import test_tabs { css, wait }
-import server/scenarios { TestClient, kill, start }
-import ./account { signed_in }
+import test_tabs { css }
+import server/scenarios { TestClient, checkpoint, kill, start, wait }
+import ./account { mailed_code, signed_in }
+import ./invitation_limit { at_limit, gets_no_mail, invite_guests }
 import ./main { play }
 import ./people { id_of, invited }
 import ./team {
@@ -108,5 +109,71 @@ test "an admin's disabling wins over a lead teacher's changes at the same time" 
 
       expect enable(kim, "ann") fails e and e.message == needs_admin
     })
+  })
+}
+
+// ## Enabling someone who hasn't accepted
+
+const on_its_way = "A new invitation is on its way."
+
+test "enabling an invitee mails them a new link, from whoever did it" with scenarios, test_tabs {
+  play(() => {
+    Team { lee, kim, .. } = team()
+    first = invite(lee, "cy")
+    for name in ["cy", "ann"] { disable(lee, name) }
+    (tab, since) = (kim.open_tab("/people"), checkpoint())
+    choose(tab, "ann", "Enable")
+    expect not tab.is_visible(on_its_way) and can_sign_in("ann") and gets_no_mail("ann", since)
+
+    choose(tab, "cy", "Enable")
+    expect tab.is_visible(on_its_way) and labels(tab, "cy") == ["Invited by kim"]
+    expect not joins("cy", first) and joins("cy", mailed_code("cy", since))
+  })
+}
+
+test "at the limit, only one's own invitee can be enabled" with scenarios, test_tabs {
+  set_time_limit(3m)
+  play(() => {
+    Team { lee, kim, .. } = team()
+    _ = invite(lee, "cy")
+    invite_guests(kim, 200)
+    for name in ["cy", "ann", "guest1"] { disable(kim, name) }
+    (tab, since) = (kim.open_tab("/people"), checkpoint())
+    choose(tab, "cy", "Enable")
+    expect tab.screen().contains(at_limit) and not tab.is_visible(on_its_way)
+    expect labels(tab, "cy") == ["Disabled", "Invited by lee"] and gets_no_mail("cy", since)
+
+    for name in ["ann", "guest1"] { enable(kim, name) }
+    expect can_sign_in("ann") and gets_no_mail("ann", since)
+    expect joins("guest1", mailed_code("guest1", since))
+  })
+}
+
+test "two who enable an invitee at once send one link" with scenarios {
+  play(() => {
+    staff = [invited("lee", :lead).0, invited("kim", :lead).0]
+    _ = invite(staff[0], "cy")
+    disable(staff[0], "cy")
+    (id, since) = (id_of(staff[0], "cy"), checkpoint())
+    _ = tasks.map_index(2, i => staff[i].post_call(Server.people.set_disabled(id, false)))
+    wait(1m)
+    enable(staff[0], "cy")
+    wait(1m)
+    expect since.outgoing_calls("MAIL cy@example.com").size == 1
+    expect joins("cy", mailed_code("cy", since))
+  })
+}
+
+test "with no way to mail them an invitee stays disabled, and others can still be enabled"
+    with scenarios {
+  play(() => {
+    Team { lee, .. } = team()
+    _ = invite(lee, "cy")
+    kill()
+    start(["MAIL_FROM="])
+    for name in ["cy", "ann"] { disable(lee, name) }
+    enable(lee, "ann")
+    expect enable(lee, "cy") fails e and e.message == "This site can't send email yet."
+    expect lee.send(Server.people.list()).filter(it => it.is_disabled).map(it => it.name) == ["cy"]
   })
 }
