@@ -1,8 +1,9 @@
 // Draws long runs of what staff can do to accounts, and compares the server with a plain model of
 // NOTES.md after each step. The model shares no code with the server.
 import random
-import server/scenarios { TestClient, kill, start }
-import ./account { signed_in }
+import server/scenarios { TestClient, checkpoint, kill, start }
+import ./account { mailed_code, signed_in }
+import ./invitation_limit { gets_no_mail }
 import ./main { play }
 import ./people { Person, id_of, invited }
 import ./roles { Role }
@@ -66,7 +67,16 @@ fn Model.apply(edit self, by: Who, whom: Who, change: Change, link: Text?) {
       @accounts[whom].link = none
       @withdraw_all(whom)
     }
-    :enable => @accounts[whom].disabled_as.clear()
+    :enable => {
+      Account { role, is_invited, .. } = copy @accounts[whom]
+      is_sent = is_invited and @accounts[whom].is_disabled()
+      expect (link is not none) == is_sent
+      if is_sent {
+        @accounts[whom] = Account { role, is_invited, sender: by, link }
+      }
+
+      @accounts[whom].disabled_as.clear()
+    }
     :withdraw => _ = @accounts.swap_remove(whom)
   }
 }
@@ -84,7 +94,11 @@ fn send(staff: TestClient, whom: Who, change: Change) -> Text? {
     :invite(role) => return invite(staff, whom.name, role)
     :give_role(role) => staff.send(Server.people.set_role(id, role))
     :disable => staff.send(Server.people.set_disabled(id, true))
-    :enable => staff.send(Server.people.set_disabled(id, false))
+    :enable => {
+      since = checkpoint()
+      staff.send(Server.people.set_disabled(id, false))
+      if not gets_no_mail(whom.name, since) { return mailed_code(whom.name, since) }
+    }
     :withdraw => staff.send(Server.people.withdraw(id))
   }
 
@@ -166,5 +180,9 @@ test "accounts and their links agree with a plain model" (seed: u32) with scenar
     }
 
     for who in Who.all { try_links(edit model, who, links) }
+
+    // Whatever the model says, nobody was left waiting with no way in.
+    everyone = signed_in(model.staff()[0].name).send(Server.people.list())
+    expect everyone.all(it => it.is_disabled or not it.is_invited)
   })
 }
