@@ -84,22 +84,24 @@ Invitation is backend.Change {
   fn save(self, staff: Staff, edit db: State, edit tx: Tx) {
     access.check_not_overruling(db, staff, tx.members.by_name(@email))
     if @role is not :teacher { roles.check_at_least(staff.role, :admin) }
-    member = password_reset.invite(edit tx, @email, members.as_staff(staff), database)
-    members.set_role(edit tx, member.id, @role.rank(), members.as_staff(staff), database)
-    account.set_name(edit db, member.id, @name)
-    record_invitation(edit db, tx.user_id, member.id)
+    id = send_invitation(staff, edit db, edit tx, @email)
+    members.set_role(edit tx, id, @role.rank(), members.as_staff(staff), database)
+    account.set_name(edit db, id, @name)
   }
 }
 
-fn record_invitation(edit db: State, sender_id: Str, invitee_id: Str) {
-  if db.invitations.get(invitee_id)?.sender_id == sender_id { return }
-  if db.invitations.count_by(it => it.sender, sender_id) >= max_invitations {
+// Returns the invitee's id. One who is already listed keeps their name and their role.
+fn send_invitation(staff: Staff, edit db: State, edit tx: Tx, email: Str) -> Text {
+  id = password_reset.invite(edit tx, email, members.as_staff(staff), database).id
+  is_own = db.invitations.get(id)?.sender_id == tx.user_id
+  if not is_own and db.invitations.count_by(it => it.sender, tx.user_id) >= max_invitations {
     fail calls.invalid(
       "You have {max_invitations} invitations waiting. Withdraw one, or wait until one is accepted."
     )
   }
 
-  db.invitations.put(invitee_id, state.Invitation { sender_id })
+  db.invitations.put(id, state.Invitation { sender_id: tx.user_id })
+  id
 }
 
 // Removes someone who hasn't accepted, which ends their link and frees their address.
@@ -170,18 +172,46 @@ export mutation set_role(
   if is_lower { withdraw_all_from(staff, edit db, edit tx, id, ask_first) }
 }
 
-// For someone who has left. They're signed out and can't sign in, and their rows stay.
+// For someone who has left. They're signed out and can't sign in, and their rows stay. This returns
+// `After` as `invite` does, since enabling someone who hasn't accepted sends them a new invitation.
 export mutation set_disabled(
-  staff: Staff,
-  edit db: State,
-  edit tx: Tx,
+  _: Staff,
   id: Text,
   is_disabled: Bool,
   ask_first: Bool = false,
+) -> After<Disabling, ()> {
+  After(Disabling { id, is_disabled, ask_first, can_mail: account_mail.can_send() })
+}
+
+data Disabling { id: Text, is_disabled: Bool, ask_first: Bool, can_mail: Bool }
+
+Disabling is backend.Change {
+  fn save(self, staff: Staff, edit db: State, edit tx: Tx) {
+    disable_or_enable(staff, edit db, edit tx, @id, @is_disabled, @ask_first, @can_mail)
+  }
+}
+
+fn disable_or_enable(
+  staff: Staff,
+  edit db: State,
+  edit tx: Tx,
+  id: Str,
+  is_disabled: Bool,
+  ask_first: Bool,
+  can_mail: Bool,
 ) {
   claim if succeeds and is_disabled { lost_invitations(old db, db, id) }
   claim if not is_disabled {
     identical(db.names, old db.names) and identical(db.reviews, old db.reviews)
+  }
+
+  // Enabling invites someone again just if their disabling ended an invitation's link.
+  claim if succeeds and not is_disabled and (old tx).members.get(id) is some(member) {
+    if member.invited and member.disabled {
+      password_reset.invite(name: member.name) returned _
+    } else {
+      password_reset.invite never called
+    }
   }
 
   // A lead teacher can't touch an admin's disabling, and an admin's never passes for theirs.
@@ -198,7 +228,12 @@ export mutation set_disabled(
     members.disable(edit tx, id, members.as_staff(staff), database)
     withdraw_all_from(staff, edit db, edit tx, id, ask_first)
   } else {
+    before = tx.members.get(id)
     members.enable(edit tx, id, members.as_staff(staff), database)
+    if before is some(member) and member.invited and member.disabled {
+      if not can_mail { fail account_mail.cannot_send() }
+      _ = send_invitation(staff, edit db, edit tx, member.name)
+    }
   }
 
   if is_disabled and not access.is_admin(staff) {

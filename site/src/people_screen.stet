@@ -76,9 +76,7 @@ view PersonMenu(person: Person, is_admin: Bool) {
       </menus.MenuItem>
     }
     if person.is_disabled {
-      <menus.MenuItem on.click={Server.people.set_disabled(person.id, false)}>
-        "Enable"
-      </menus.MenuItem>
+      <menus.MenuItem on.click={enable(person)}>"Enable"</menus.MenuItem>
     } else {
       <menus.MenuItem on.click={make_change(person, :disable)}>"Disable"</menus.MenuItem>
     }
@@ -88,6 +86,15 @@ view PersonMenu(person: Person, is_admin: Bool) {
       </menus.MenuItem>
     }
   </menus.Menu>
+}
+
+action enable(person: Person) {
+  overlap if running
+
+  await Server.people.set_disabled(person.id, false)
+  if person.is_invited {
+    toasts.show("A new invitation is on its way.", kind: :success)
+  }
 }
 
 // The changes that may withdraw a person's invitations.
