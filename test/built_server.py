@@ -53,9 +53,9 @@ def wait_until_serving():
 
 
 @contextmanager
-def server(data, admin="admin@example.com"):
+def server(data, admin="admin@example.com", log=subprocess.DEVNULL):
     settings = {"DATA": data, "ADMIN_EMAIL": admin, "ADMIN_PASSWORD": PASSWORD, "SMTP": "log"}
-    process = subprocess.Popen([os.environ["PROGRAM"]], env=os.environ | settings, stderr=subprocess.DEVNULL)
+    process = subprocess.Popen([os.environ["PROGRAM"]], env=os.environ | settings, stderr=log)
     try:
         wait_until_serving()
         yield sign_in(admin)

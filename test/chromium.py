@@ -109,11 +109,14 @@ class Browser:
     def click(self, label):
         self.wait_for(f"(it => it && !it.disabled && (it.click(), true))({finding(repr(label))})")
 
+    def type(self, field, text):
+        self.wait_for(f"(it => it && (it.focus(), it.select(), true))(document.querySelector('[name={field}]'))")
+        self.send("Input.insertText", text=text)
+
     def sign_in(self, name):
         self.wait_to_see("Sign in")
-        for field, text in [("email", f"{name}@example.com"), ("password", PASSWORD)]:
-            self.run(f"(it => (it.focus(), it.select()))(document.querySelector('[name={field}]'))")
-            self.send("Input.insertText", text=text)
+        self.type("email", f"{name}@example.com")
+        self.type("password", PASSWORD)
         self.click("Sign in")
         self.wait_to_see("Your account")
 

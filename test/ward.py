@@ -7,12 +7,12 @@ from built_server import call, server, sign_in
 
 @contextmanager
 def ward(names):
-    """Starts a server that has these people, and gives a folder for their devices."""
+    """Starts a server that has these people, and gives a folder for their devices. Its log is there too."""
     with tempfile.TemporaryDirectory(ignore_cleanup_errors=True) as folder:
         for name in names:
             with server(f"{folder}/data", f"{name}@example.com"):
                 pass
-        with server(f"{folder}/data") as admin:
+        with open(f"{folder}/log", "w") as log, server(f"{folder}/data", log=log) as admin:
             for title in ["Haiku", "Chess", "Atlas"]:
                 details = {"title": title, "subject": "art", "ages": "teen", "materials": "", "steps": ""}
                 call(admin, "activities/add", details=details)
