@@ -1,7 +1,7 @@
 # Notes
 
 ## Open questions
-- **Should "Worked for you" mention sessions that took longer than the time available?** The ticket that added it sets no limit on a session's length, but SPEC.md says that a longer session never counts in an activity's favor. So for now they're left out of both the words and the order. A teacher whose only worthwhile Haiku took 20 minutes sees "Worked for you once" at 20 minutes, and nothing at 10.
+None.
 
 ## Rules that always hold
 
@@ -16,6 +16,7 @@
 
 ### Shutting someone out
 - Nobody joins by an invitation whose sender has since been disabled or given a lower role. All of that sender's waiting invitations are withdrawn in the same step: their links are refused, asking for a new password mails none, the invitees leave People, and their names and addresses are free. Enabling or promoting the sender brings none back.
+- No sender can put off being disabled by sending invitations. Nobody, even an admin, can add one to 200 that they have waiting. Those from before there was a limit stay, and count if their sender is known.
 - An invitation belongs to whoever sent it last. One that has been accepted stays. So does one from before senders were kept, until it's accepted or withdrawn by hand.
 - Only an admin can undo an admin's disabling. Any admin can, even if the one who did it has since been demoted or disabled. A lead teacher can make no change to that person, so can't disable them again, withdraw their invitation or invite their address, and is told that it takes an admin.
 - A teacher whom only a lead teacher disabled can be enabled by any lead teacher or admin. If an admin has disabled them too, the admin's stands. What counts is the role that each had at the time, and once the teacher is enabled it no longer matters.
@@ -32,16 +33,17 @@
 - An activity went badly if fewer than half of the sessions that count were worthwhile.
 - An interruption doesn't change the ranking. A session that was cut short counts by its minutes and its verdict, and how those sessions went is shown beside the ranking.
 - A session longer than the time available never counts in an activity's favor. It doesn't count against it or settle a tie either.
-- A teacher's count for an activity is how many of their own saved reviews of it were worthwhile, and as long as the time available or shorter. It comes from their reviews alone, and the next person on their device doesn't see it.
+- A teacher's count for an activity is how many of their own saved reviews of it were worthwhile, and as long as the time available or shorter. It comes from their reviews alone, longer sessions aren't mentioned beside it, and the next person on their device doesn't see it.
 - A count settles only what the title would have settled. It never changes an activity's group or its other figures.
 - An activity with no session short enough is listed as untried, apart from those that went badly.
 - Every activity that isn't retired is listed exactly once.
 
 ### Timed sessions
 - A timed session is saved at most once, as it was answered, whatever the network or other tabs do. The first answer that's saved stands. A repeat shows no error, and never undoes an edit or a deletion of that review.
-- It stays on the device until it's saved, discarded, or erased by a sign-out or a colleague's sign-in. If a sign-in ends by itself, it waits for that teacher. Until it's saved it counts nowhere.
+- A session on To review stays on the device, even through a crash, until it's saved, discarded, or erased by a sign-out that the teacher confirmed or by a colleague's sign-in. If a sign-in ends by itself, it waits for that teacher, even if they choose a new password. Until it's saved it counts nowhere.
 - An answered session can't be changed or discarded, unless its activity has been deleted.
-- Nobody sees a colleague's waiting sessions, or has one saved under their own name. Nothing is saved for someone who is disabled.
+- Whenever the page can time a session, the teacher can sign out.
+- Nobody sees a colleague's waiting sessions, even after a crash or a new password, or has one saved under their own name. Nothing is saved for someone who is disabled.
 
 ### The list
 - Every review is of an activity on the list, so an activity that has reviews can't be deleted.
@@ -54,6 +56,8 @@
 - A name that's given up is free for a colleague to take. Near matches are accepted, such as "Ann B" beside "Ann B.", "lan" beside "Ian", or an all-Greek "Ινο" beside "Ivo". The comparison is not to be sharpened further.
 - Two activities that an earlier release let share a title are both kept. An edit to either has to give it a new one. Two people who already share a name keep it, until one of them changes theirs.
 - People shows who sent each waiting invitation. Before a change that would withdraw any, it names them and asks for confirmation, even on a screen that's out of date. If they change while the question is open, it asks once more. After that the change is made and withdraws them all, so nobody can put off being disabled by sending more.
+- An invitation past the limit is refused with "You have 200 invitations waiting. Withdraw one, or wait until one is accepted.", and nothing is saved or mailed. Sending one's own again is always allowed, and taking over a colleague's, or one with no known sender, counts as one more. One whose link has expired, or whose invitee is disabled, counts until it's withdrawn.
+- Enabling someone who hasn't accepted mails them a new link, and says so. It's an invitation by whoever enabled them, under the same name and role, and the old link stays dead. If it's refused, by the limit or because the site can't send mail, they stay disabled. Nothing is sent to someone who has accepted, or whom a colleague has just enabled.
 - People marks someone "Disabled by an admin", and offers a lead teacher no change to them. For someone whom a lead teacher disabled it offers Enable, so an admin who wants that to stand enables them and then disables them.
 - An invitee whom an admin disabled is withdrawn with the rest of their sender's invitations, which frees their address. Only an admin can disable or demote a sender.
 - A sign-in lasts 30 days, on a shared device too.
@@ -68,6 +72,6 @@
 - A session is saved even if its activity has been renamed or retired. If that was deleted, the session says so, can only be discarded, and holds up no other.
 - The ordinary review form never takes a timed session as its own. It says when the chosen activity has one waiting.
 - With no network, an open page can still start, read the steps, stop and answer. Find shows the last ranking that it loaded, with its counts and its order, under the minutes that it was for, and says that it may be out of date.
-- If a timer is running or the list isn't empty, Sign out says how many sessions would be lost, and asks first. Confirming erases them, even with no network. The button that follows choosing a password asks too, if a colleague is signed in there. A teacher who chooses a new password for themselves keeps their sessions.
+- If a timer is running or the list isn't empty, Sign out says how many sessions would be lost, and asks first. Confirming erases them, even with no network. The button that follows choosing a password asks too, if a colleague is signed in there, and erases nothing if nobody is.
 - A timer from before there was a list keeps running, or is on the list if it had been stopped, unless its review was saved. Its stopping time is worked out from its minutes. If it had none, the list shows when it started.
 - On a phone, the list leaves room for the ranking, no notice covers the bottom bar, and each of My reviews takes three lines at most, so a long title is cut off there.

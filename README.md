@@ -10,9 +10,15 @@ Nobody can join without an invitation, so a server that has never been given tho
 
 To shut someone out, disable them under People. That also withdraws their invitations that haven't been accepted, as a demotion does, and only an admin can undo an admin's disabling. The app can't know that two addresses belong to one person, so **a second account that's already in use has to be disabled by hand.** An invitation that's marked "Invited" with no sender is from before senders were kept, and has to be withdrawn by hand.
 
+**A sender may have 200 invitations waiting,** even an admin. Enabling someone who hasn't accepted mails them a new link, which counts as an invitation. A sender who has more, from before there was a limit, can still be disabled, though that takes about 2 seconds and 350 MB of the server's memory for each 100,000.
+
 **Teachers: sign out of a shared device when you've finished with it.** A sign-in lasts 30 days, and until then whoever picks the device up can write, edit and delete reviews as you. Signing out erases any timed sessions that haven't been sent, so it asks first. A colleague's sign-in erases them too.
 
-**With no network,** a page that's already open can start a timer, show its steps, stop it, answer the sessions under To review, and sign out. Find shows the last ranking that it loaded. Opening or reloading the app, ranking for other minutes and the other screens still need a network. Answers are sent only while the app is open. The timer is kept where a browser that crashes can lose the last minute's changes, so a timer that has only just been started may be gone.
+**With no network,** a page that's already open can start a timer, show its steps, stop it, answer the sessions under To review, and sign out. Find shows the last ranking that it loaded. Opening or reloading the app, ranking for other minutes and the other screens still need a network. Answers are sent only while the app is open.
+
+**If the browser crashes,** the To review list is kept, though the teacher may have to sign in again. The running timer is kept where the last minute's changes can be lost. So **a timer that has just been started may be gone, and one that has just been stopped may be running again.** It's still one session, however often it's stopped.
+
+For the first ten minutes after a sign-in, the list has a spare copy in the browser's storage. A sign-out erases that, but a colleague's sign-in can't. So if the app was closed within those minutes, the copy stays until its teacher next opens the app there. A colleague is never shown it, but could read it with the browser's developer tools.
 
 [NOTES.md](NOTES.md) has the rules. Start reading at src/state.stet, which has the data and its rules, src/access.stet, which says who may see what, and src/finder.stet, which gives the ranking. The page is in site/, where site/src/waiting.stet keeps and sends timed sessions, and share/ has what both sides use.
 
@@ -23,6 +29,7 @@ The proofs take Stet's store on trust, and say nothing of a call that panics or 
 - **Only its author can edit or delete a review,** whatever anyone's role, and a new one is saved under the account that sent it.
 - **Nobody is given a name that a colleague has, and no activity is given another's title.** Deciding which spellings are the same is only tested, and near matches such as "lan" and "Ian" get through.
 - **Only a lead teacher or an admin can set someone else's name.** Even they can't once that person has a review, but that part is checked at each change, and isn't proved.
+- **No new invitation, or one that's taken over, leaves its sender with more than 200 waiting.** That those within the limit go through is only tested.
 - **A review stays with its activity, and has the time that it was first saved.**
 - **A timed session is saved at most once,** even if its review is then deleted, unless an earlier release deleted it. The server knows a session by a number that the page gives it, and that the page sends the right one is only tested. An untimed session that's entered twice counts twice.
 - **Only a lead teacher or an admin can change the list.** Every review is of an activity on it, and an activity that has reviews is never deleted.
@@ -37,6 +44,7 @@ The proofs take Stet's store on trust, and say nothing of a call that panics or 
 
 **Of the changes that can be made under People.** The compiler checks that no other code of the app's makes them. That a disabled person's sign-in and a withdrawn link then stop working is only tested.
 - **Disabling someone, or giving them a lower role, withdraws every invitation that's recorded as theirs,** and frees those names. Other invitations, other names and all reviews stay as they were. Enabling or promoting someone changes no name or review. That an invitation is recorded when it's sent, and struck off when it's accepted, is only tested.
+- **Enabling a disabled invitee invites their address again,** and no other enabling invites anyone. That the mail comes, that its link works, and that the invitation is the enabler's, is only tested.
 - **A lead teacher can't enable, disable again or withdraw someone who counts as disabled by an admin.** That's anyone who is disabled and isn't marked as disabled by a lead teacher. A lead teacher's disabling sets that mark, and an admin's disabling or any enabling clears it. That they can't invite the address again, and that the changes which are allowed go through, is only tested.
 
 **Of how the server takes the answer to a timed session** (`reviews.add_timed`).
@@ -49,7 +57,7 @@ The proofs take Stet's store on trust, and say nothing of a call that panics or 
 - Discard on To review removes a session only after the teacher has confirmed.
 - It asks before signing out, unless it has counted no timed sessions.
 
-**It isn't proved that a waiting session is never lost.** The proofs cover just the three steps above. Counting the sessions, keeping them on the device, discarding a running timer and the words of each question are only tested. [REVIEWS.md](REVIEWS.md) has a case in which sessions are erased with no question, after a forgotten password.
+**It isn't proved that a waiting session is never lost.** The proofs cover just the three steps above. Counting the sessions, keeping them on the device, discarding a running timer and the words of each question are only tested.
 
 **Of single functions.**
 - A teacher's new review of any activity on the list is accepted, and saved as they gave it, unless it's of a timed session that they've already reviewed. An author's edit is saved as given too, unless they made it on an older version. An edit or a deletion touches no other review.
@@ -63,13 +71,15 @@ The proofs take Stet's store on trust, and say nothing of a call that panics or 
 - Colleagues aren't sent when a review was written. It's proved that only its author can open that field. That nothing else gives it away, such as an id, an order or a refusal, is tested by comparing a colleague's replies in two runs. That leaves out editing and deleting, which tell a colleague whether a review's id exists, if they already have that id.
 - A review has nowhere to put anything about a child, by its type, and the server refuses extra fields.
 - A visitor is refused by every route but those for joining, signing in or out, and choosing a password.
-- The rest of timed sessions: that they stay on the device, are shared by its tabs, are sent as answered and within a minute, and never pass to the next person there. Drawn rounds in two tabs on a bad network are compared with a plain model. Scenes cover the ticket's cases, a timer from the last release, Find with no network, and the layout on a phone.
+- The rest of timed sessions: that they stay on the device, are shared by its tabs, are sent as answered and within a minute, and never pass to the next person there. Drawn rounds in two tabs on a bad network are compared with a plain model, and so are drawn runs of sign-ins, sign-outs and new passwords on one device. Scenes cover a forgotten password, a timer from the last release, Find with no network, and the layout on a phone.
+- In a real Chromium, and no other browser: test/killed_browser.py kills it after a sign-in, test/any_crash.py undoes each mix of its cookies and storage, test/lost_cookies.py chooses a new password, and test/network_goes.py signs out when the network goes just after a slow load.
 - A session's stopping time isn't sent, since no call has a place for it. One that's answered at once is saved at once, and so is dated about then.
 - That the title decides between tied activities with the same count, and the act of retiring one.
 - The wording of a count, that it takes one line on a phone, that it stays with no network, and that the next person on the device doesn't see it.
-- The rest of invitations and roles. Drawn runs of changes to accounts are compared with a plain model, for who is listed, what's refused and which links work. Scenes cover the confirmation, and data from before senders were kept.
+- The rest of invitations and roles. Drawn runs of changes to accounts are compared with a plain model, for who is listed, what's refused and which links work. Scenes cover the confirmation, the limit, enabling an invitee, and data from before senders were kept.
 - Screens that are out of date, people acting at once, lost replies, and crashes.
-- test/busy_year.py sends two people's 10,000 reviews to the built server, kills it, repeats the timed ones, and compares each person's ranking and counts with those that it works out itself. test/many_invitations.py disables an admin who has sent 10,000 invitations.
+- test/busy_year.py sends two people's 10,000 reviews to the built server, kills it, repeats the timed ones, and compares each person's ranking and counts with those that it works out itself. test/many_invitations.py disables an admin in the middle of a flood of invitations.
+- The gate doesn't run the scripts in slow/, so run them after `stet build`. One kills the browser after 90 seconds, and one disables a sender whom an earlier release let have 124,195 invitations.
 
 The app can't stop a lead teacher from naming a child in an activity's description, though the form asks them not to. A colleague who has the page open sees a review arrive, and whoever runs the server can read when each was written.
 
