@@ -42,7 +42,7 @@ The proofs take Stet's store on trust, and say nothing of a call that panics or 
 - **A count settles only a tie.** At the same share, more sessions put a good activity higher and a bad one lower. Only at exactly half, or with as many sessions, does the higher count come first.
 - **Sessions longer than the time available make no difference** to the groups, their order or the counts, even in a tie, and even if they're the teacher's own.
 
-**Of the changes that can be made under People.** The compiler checks that no other code of the app's makes them. That a disabled person's sign-in and a withdrawn link then stop working is only tested.
+**Of the changes that can be made under People.** The compiler checks that no other code of the app's makes them. That each request leads to the change that it asks for, and that a disabled person's sign-in and a withdrawn link then stop working, is only tested.
 - **Disabling someone, or giving them a lower role, withdraws every invitation that's recorded as theirs,** and frees those names. Other invitations, other names and all reviews stay as they were. Enabling or promoting someone changes no name or review. That an invitation is recorded when it's sent, and struck off when it's accepted, is only tested.
 - **Enabling a disabled invitee invites their address again,** and no other enabling invites anyone. That the mail comes, that its link works, and that the invitation is the enabler's, is only tested.
 - **A lead teacher can't enable, disable again or withdraw someone who counts as disabled by an admin.** That's anyone who is disabled and isn't marked as disabled by a lead teacher. A lead teacher's disabling sets that mark, and an admin's disabling or any enabling clears it. That they can't invite the address again, and that the changes which are allowed go through, is only tested.
