@@ -74,7 +74,7 @@ class Browser:
         """Returns none if the browser refuses, as it may while one page is replacing another."""
         id = self.post(method, **params)
         while (message := self.receive()).get("id") != id:
-            # The browser asks if a page is left in the moment before a session is on disk.
+            # A question that's left open would stop every reply.
             if message.get("method") == "Page.javascriptDialogOpening":
                 self.post("Page.handleJavaScriptDialog", accept=True)
         return message.get("result")
@@ -89,6 +89,10 @@ class Browser:
             assert time.monotonic() < deadline, f"{script}\nnever came true, on:\n{self.run('document.body.innerText')}"
             time.sleep(0.02)
         return value
+
+    def wait_until_saved(self):
+        """A script is quicker than the disk. Until that has caught up, the page objects to being left."""
+        self.wait_for("dispatchEvent(new Event('beforeunload', {cancelable: true}))")
 
     def set_network(self, offline=False, bytes_per_second=-1, delay_ms=0):
         self.send(

@@ -37,6 +37,7 @@ def time_sessions(browser, *titles):
         browser.click(f"Start {title}")
         browser.click("Finish")
         browser.wait_to_see(f"To review: {count}")
+    browser.wait_until_saved()
 
 
 def answer_first(browser, count):
@@ -44,12 +45,14 @@ def answer_first(browser, count):
     browser.click("Worthwhile")
     browser.wait_to_see("Waiting to send")
     browser.click("Close")
+    browser.wait_until_saved()
 
 
 def expect_to_review(browser, title):
     browser.click("To review: 1")
     browser.wait_to_see("Close")
-    assert browser.texts(".sessions h3") == [title]
+    listed = browser.texts(".sessions h3")
+    assert listed == [title], listed
     browser.click("Close")
 
 
