@@ -9,7 +9,7 @@ import fields
 import server/backend { After, Staff, Tx }
 import server/members
 import server/password_reset
-import ../share/joining { would_withdraw }
+import ../share/refusal_codes { would_withdraw }
 import ./access
 import ./account
 import ./account { UserName }

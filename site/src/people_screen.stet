@@ -5,7 +5,7 @@ import extra/data_table
 import widgets/dialog
 import widgets/menus
 import widgets/toasts
-import ../../share/joining { would_withdraw }
+import ../../share/refusal_codes { would_withdraw }
 import ../../src/account
 import ../../src/people { Person }
 import ../../src/roles { Role }
