@@ -2,11 +2,11 @@ import calls { Edit }
 import server/access_test { Customer }
 import server/scenarios { anonymous }
 import server/two_worlds
-import ./account { signed_in }
-import ./activities { add_activity }
+import ./helpers/accounts { invited, signed_in }
+import ./helpers/lessons { add_activity, good }
 import ./main { play }
-import ./people { invited }
-import ./reviews { good }
+import ./people
+import ./reviews
 
 // This fails if a user can see or change what's another's, or use what's only for staff. It finds
 // each export by itself. What colleagues are meant to share is listed here.

@@ -1,20 +1,12 @@
 import tasks
 import test_tabs { css }
-import server/scenarios { TestClient, anonymous, becomes_true, wait }
-import ./account { signed_in }
-import ./finder { groups }
+import server/scenarios { anonymous, becomes_true, wait }
+import ./helpers/accounts { invited, signed_in }
+import ./helpers/lessons { add_activity, details_for, good, own_sessions, review }
+import ./helpers/screens { groups }
 import ./main { play }
-import ./people { invited }
-import ./reviews { good, own_sessions, review }
-
-pub fn details_for(title: Str, subject: Subject = :art, ages: Ages = :any_age) -> Details {
-  Details { title, subject, ages, materials: "", steps: "" }
-}
-
-// Returns the new activity's id.
-pub fn add_activity(lead: TestClient, title: Str) -> Text {
-  lead.send(Server.activities.add(details_for(title)))
-}
+import ./reviews
+import ./people
 
 test "the list starts empty, and a visitor can't read it" with scenarios, test_tabs {
   play(() => {

@@ -1,14 +1,15 @@
 import tasks
 import test_tabs { css }
 import server/scenarios { TestClient, checkpoint, kill, start, wait }
-import ./account { mailed_code, signed_in }
-import ./invitation_limit { at_limit, gets_no_mail, invite_guests }
-import ./main { play }
-import ./people { id_of, invited }
-import ./team {
-  Team, can_sign_in, choose, disable, enable, give_role, invite, invitees, joins, labels, team,
-}
 import ./finder
+import ./helpers/accounts {
+  at_limit, can_sign_in, disable, enable, gets_no_mail, give_role, id_of, invite, invite_guests,
+  invited, invitees, joins, mailed_code, signed_in,
+}
+import ./helpers/screens { choose, labels }
+import ./main { play }
+import ./team { Team, team }
+import ./people
 
 const needs_admin = "An admin disabled this person, so it takes an admin to change that."
 

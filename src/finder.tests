@@ -1,15 +1,10 @@
-import test_tabs { BrowserTab, css }
+import test_tabs { css }
 import server/scenarios { TestClient, becomes_true, kill, start, wait }
-import ./activities { add_activity, details_for }
+import ./helpers/accounts { invited }
+import ./helpers/lessons { add_activity, bad, details_for, good, review }
+import ./helpers/screens { groups, out_of_date, scores }
 import ./main { play }
-import ./people { invited }
-import ./reviews { bad, good, review }
-
-// The titles that went well, that went badly and that are untried.
-pub fn groups(tab: BrowserTab) -> Text {
-  titles = ["#went-well h3", "#went-badly h3", "#untried h3"].map(it => tab.texts(css(it)))
-  titles.map(group => group.join(", ")).join(" / ")
-}
+import ./activities
 
 // Chess only works when there's time, and the mural has never been tried in under 11 minutes.
 fn fill_list(lead: TestClient, colleague: TestClient) {
@@ -31,8 +26,7 @@ test "the ranking counts everyone's sessions that were short enough, and no othe
     expect groups(tab) == "Riddles, Haiku / Chess / Atlas, Mural"
     expect tab.texts(css(".place")) == ["1", "2", "3"]
     expect tab.texts(css(".score strong")) == ["100%", "66%", "0%"]
-    expect tab.texts(css(".score small"))
-      == ["1 of 1 worthwhile", "2 of 3 worthwhile", "0 of 1 worthwhile"]
+    expect scores(tab) == ["1 of 1 worthwhile", "2 of 3 worthwhile", "0 of 1 worthwhile"]
     expect tab.attribute(css("#went-well li:nth-child(2) .bar rect"), "width") == "66%"
     expect tab.count(css(".score .badge")) == 2
     expect tab.texts(css(".facts li")) == [
@@ -102,8 +96,6 @@ test "an open ranking follows a colleague's work, from an empty list on" with sc
 }
 
 // ## With no network
-
-pub fn out_of_date(tab: BrowserTab) -> List<Text> { tab.texts(css(".behind")) }
 
 test "the last ranking outlasts a visit to another screen, and says that it may be out of date"
     with scenarios, test_tabs {

@@ -1,27 +1,15 @@
 // Scenes of a sender who has as many invitations waiting as they may.
 import tasks
 import test_tabs
-import server/scenarios { Checkpoint, TestClient, checkpoint, consistently, wait }
+import server/scenarios { checkpoint, wait }
+import ./helpers/accounts {
+  at_limit, disable, gets_no_mail, id_of, invite, invite_guests, invited, invitees, joins,
+}
+import ./helpers/screens { labels }
 import ./main { play }
-import ./people { id_of, invited }
 import ./roles { Role }
-import ./team { Team, disable, invite, invitees, joins, labels, team }
-
-pub const at_limit =
-  "You have 200 invitations waiting. Withdraw one, or wait until one is accepted."
-
-// Invites guest1, guest2 and so on.
-pub fn invite_guests(sender: TestClient, count: Int) {
-  for number in 1..=count {
-    sender.send(Server.people.invite("guest{number}", "guest{number}@example.com", :teacher))
-  }
-
-  wait(1m)  // for their mail
-}
-
-pub fn gets_no_mail(name: Str, since: Checkpoint) -> Bool {
-  consistently(20s, () => since.outgoing_calls("MAIL {name}@example.com").is_empty())
-}
+import ./team { Team, team }
+import ./people
 
 test "a sender may have 200 invitations waiting, and no more" with scenarios, test_tabs {
   set_time_limit(3m)

@@ -1,14 +1,16 @@
 import tasks
 import test_tabs { role, wait }
-import server/scenarios { anonymous, checkpoint, consistently, kill, move_clock, start }
-import ./account { mailed_code, signed_in }
-import ./people { invited }
-import ./reset
-import ./main { play }
-import ./roles { Role }
-import ./team {
-  Team, can_sign_in, choose, disable, enable, give_role, invite, invitees, joins, labels, team,
+import server/scenarios { anonymous, checkpoint, kill, move_clock, start }
+import ./helpers/accounts {
+  can_sign_in, disable, gets_no_mail, give_role, invite, invited, invitees, joins, mailed_code,
+  signed_in,
 }
+import ./helpers/screens { choose, labels }
+import ./main { play }
+import ./reset
+import ./roles { Role }
+import ./team { Team, team }
+import ./people
 
 test "someone who is disabled can't get back in by their own invitation" with scenarios {
   play(() => {
@@ -41,7 +43,7 @@ test "a disabling that would withdraw an invitation asks first" with scenarios, 
     }
 
     _ = mailed_code("ann", since)
-    expect consistently(20s, () => since.outgoing_calls("MAIL max@example.com").is_empty())
+    expect gets_no_mail("max", since)
 
     choose(tab, "ada", "Enable")
     expect can_sign_in("ada") and not joins("max", link)

@@ -2,8 +2,9 @@
 import test_tabs
 import server/rules
 import server/scenarios { kill, start }
-import ./team { Team, can_sign_in, choose, disable, enable, invite, joins, labels, team }
-import ./people { invited }  // so that stet eval has it
+import ./helpers/accounts { can_sign_in, disable, enable, invite, joins }
+import ./helpers/screens { choose, labels }
+import ./team { Team, team }
 
 // Starts the server and runs a scene.
 pub fn play(scene: fn()) { play_with(main, scene) }

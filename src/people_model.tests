@@ -2,12 +2,12 @@
 // NOTES.md after each step. The model shares no code with the server.
 import random
 import server/scenarios { TestClient, checkpoint, kill, start }
-import ./account { mailed_code, signed_in }
-import ./invitation_limit { gets_no_mail }
+import ./helpers/accounts {
+  gets_no_mail, give_role, invite, invited, joins, mailed_code, signed_in,
+}
 import ./main { play }
-import ./people { Person, id_of, invited }
+import ./people
 import ./roles { Role }
-import ./team { invite, joins }
 
 type Who = admin | bea | lee | kim | sam | tom | uma | max
 type Change = invite(Role) | give_role(Role) | disable | enable | withdraw

@@ -1,10 +1,10 @@
 // How the screens fit a phone. These need layout, so they run in Chromium.
 import test_tabs { BoundingBox, css }
 import server/scenarios { wait }
-import ./activities { add_activity }
+import ./helpers/lessons { add_activity, bad, good, review }
+import ./helpers/rounds { in_session, time, to_review }
 import ./main { play }
-import ./reviews { bad, good, review }
-import ./timing { Ward, in_session, time, to_review, ward }
+import ./timing { Ward, ward }
 
 fn bottom(box: BoundingBox) -> F64 { box.y + box.height }
 

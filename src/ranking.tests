@@ -1,4 +1,4 @@
-import ./reviews { bad, good }
+import ./helpers/lessons { bad, good }
 
 fn history(id: Str, colleagues: [Session], own: [Session] = []) -> History {
   History { id, sessions: colleagues + own, own_sessions: own }

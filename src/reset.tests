@@ -1,21 +1,14 @@
 import test_tabs { open_tab }
-import server/scenarios { anonymous, checkpoint }
-import ./account { mailed_code, sign_in_by_form }
+import server/scenarios { anonymous }
+import ./helpers/accounts { invited }
+import ./helpers/screens { choose_new_password, sign_in_by_form }
 import ./main { play }
-import ./people { invited }
+import ./account
 
 test "a mailed link replaces a forgotten password, and works once" with scenarios, test_tabs {
   play(() => {
-    (old_session, tab, since) = (invited("ann").0, open_tab("/"), checkpoint())
-    tab.click("Forgot your password?")
-    tab.type("Email", "ann@example.com")
-    tab.click("Send a link")
-    code = mailed_code("ann", since)
-
-    tab.visit("/reset#{code}")
-    tab.type("Password", "another-password")
-    tab.click("Set password")
-    tab.click("Sign in with it")
+    (old_session, tab) = (invited("ann").0, open_tab("/"))
+    code = choose_new_password(tab, "ann", "another-password")
     sign_in_by_form(tab, "ann", "another-password")
     expect tab.is_visible("Your account")
     expect old_session.send(Server.account.my_name()) fails e and e.kind is :signed_out

@@ -1,29 +1,14 @@
 import tasks
-import test_tabs { BrowserTab, css, open_tab, role }
-import server/scenarios { TestClient, anonymous, kill, start, wait }
-import ../share/session { Ending, Minutes }
-import ./activities { add_activity }
-import ./main { play }
-import ./people { invited }
-import ./finder
+import test_tabs { css, role }
+import server/scenarios { anonymous, kill, start, wait }
 import ./evidence
-
-pub fn good(minutes: Minutes, ending: Ending = :finished) -> Session {
-  Session { minutes, ending, verdict: :worthwhile }
-}
-
-pub fn bad(minutes: Minutes, ending: Ending = :finished) -> Session {
-  Session { minutes, ending, verdict: :not_worthwhile }
-}
-
-pub fn review(teacher: TestClient, activity_id: Str, sessions: [Session]) {
-  for session in sessions { _ = teacher.send(Server.reviews.add(activity_id, session)) }
-}
-
-// Gives the newest first.
-pub fn own_sessions(teacher: TestClient) -> List<Session> {
-  teacher.send(Server.reviews.mine(Query {})).rows.map(it => it.review.session)
-}
+import ./finder
+import ./helpers/accounts { invited }
+import ./helpers/lessons { add_activity, bad, good, own_sessions, review }
+import ./helpers/screens { fill_in }
+import ./main { play }
+import ./people
+import ./activities
 
 // ## Without the page
 
@@ -219,12 +204,6 @@ test "an answer that's sent with a colleague's cookie is saved for neither" with
 }
 
 // ## Through the page
-
-pub fn fill_in(tab: BrowserTab, minutes: Str, ending: Str, verdict: Str) {
-  tab.type("Minutes you got", minutes)
-  tab.click(role(:radio, ending))
-  tab.click(role(:radio, verdict))
-}
 
 test "a teacher reviews a session, corrects the review, and deletes it" with scenarios, test_tabs {
   play(() => {

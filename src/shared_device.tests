@@ -2,15 +2,15 @@
 import test_tabs { BrowserTab, css, open_tab }
 import extra/data_table { Query }
 import server/scenarios { anonymous, checkpoint, move_clock, wait }
-import ./account { mailed_code, sign_in_by_form, signed_in }
-import ./activities { add_activity }
 import ./evidence
+import ./helpers/accounts { disable, enable, invited, mailed_code, signed_in }
+import ./helpers/lessons { add_activity, good, own_sessions }
+import ./helpers/rounds { answer, in_session, time, to_review }
+import ./helpers/screens { choose_new_password, follow_link, sign_in_by_form }
 import ./main { play }
-import ./people { invited }
 import ./reset
-import ./reviews { good, own_sessions }
-import ./team { disable, enable }
-import ./timing { Ward, answer, in_session, time, to_review, ward }
+import ./timing { Ward, ward }
+import ./reviews
 
 // Ann signs in on the ward's tablet, times two sessions, and starts a third.
 fn busy_tablet() -> BrowserTab {
@@ -173,22 +173,6 @@ test "a colleague who signs in beside her open tab sees nothing of hers, and gai
     sign_in_by_form(new_tab, "ann", "a-password")
     expect_none_there(new_tab, "ann")
   })
-}
-
-// From the sign-in form, as far as pressing "Sign in with it".
-pub fn choose_new_password(tab: BrowserTab, name: Str, password: Str) {
-  since = checkpoint()
-  tab.click("Forgot your password?")
-  tab.type("Email", "{name}@example.com")
-  tab.click("Send a link")
-  follow_link(tab, mailed_code(name, since), password)
-}
-
-pub fn follow_link(tab: BrowserTab, code: Str, password: Str) {
-  tab.visit("/reset#{code}")
-  tab.type("Password", password)
-  tab.click("Set password")
-  tab.click("Sign in with it")
 }
 
 test "a forgotten password keeps a teacher's sessions, and shows a colleague none of them"

@@ -3,13 +3,12 @@
 import random
 import test_tabs { BrowserTab, css, open_tab }
 import server/scenarios { anonymous, becomes_true, checkpoint, move_clock }
-import ./account { mailed_code, sign_in_by_form, signed_in }
+import ./helpers/accounts { disable, enable, invited, mailed_code, signed_in }
+import ./helpers/rounds { to_review }
+import ./helpers/screens { choose_new_password, follow_link, sign_in_by_form }
 import ./main { play }
-import ./people { invited }
 import ./reset
-import ./shared_device { choose_new_password, follow_link }
-import ./team { disable, enable }
-import ./timing { to_review, ward }
+import ./timing { ward }
 
 type Who = ann | bo
 type Step = timer | sign_in | sign_out | expiry | disabling | new_password | new_tab
@@ -33,7 +32,10 @@ fn Device.sign_out(edit self, tab: BrowserTab, is_confirmed: Bool) {
 
 fn Device.new_password(edit self, tab: BrowserTab, who: Who, is_confirmed: Bool) {
   move_clock(11m)  // A link is mailed at most every ten minutes.
-  if not @is_signed_in { return choose_new_password(tab, who.name, "a-password") }
+  if not @is_signed_in {
+    choose_new_password(tab, who.name, "a-password")
+    return
+  }
 
   since = checkpoint()
   anonymous().send(Server.reset.send_link("{who.name}@example.com"))

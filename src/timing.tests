@@ -4,11 +4,17 @@ import test_tabs { BrowserTab, TestFile, css, role }
 import extra/data_table { Query }
 import server/scenarios { TestClient, becomes_true, kill, start, wait }
 import ../share/activity { Details }
-import ./activities { add_activity, details_for }
-import ./finder { groups, out_of_date }
+import ./helpers/accounts { invited }
+import ./helpers/lessons {
+  add_activity, bad, delete_activity, details_for, good, own_sessions, review,
+}
+import ./helpers/rounds {
+  answer, complaints, in_session, is_cleared_within_a_minute, on_list, read_steps, time, to_review,
+}
+import ./helpers/screens { fill_in, groups, out_of_date, scores }
 import ./main { play }
-import ./people { invited }
-import ./reviews { bad, fill_in, good, own_sessions, review }
+import ./activities
+import ./reviews
 
 pub data Ward { ann: TestClient, lee: TestClient, haiku_id: Text, chess_id: Text }
 
@@ -20,60 +26,6 @@ pub fn ward() -> Ward {
   review(lee, haiku_id, [good(6)])
   chess_id = add_activity(lee, "Chess")
   Ward { ann, lee, haiku_id, chess_id }
-}
-
-pub fn read_steps(tab: BrowserTab) -> Text {
-  tab.click("Steps")
-  tab.texts(css(".timer .steps p")).join(" / ")
-}
-
-pub fn time(tab: BrowserTab, title: Str, length: Duration, button: Str = "Finish") {
-  tab.click("Start {title}")
-  wait(length)
-  tab.click(button)
-}
-
-// Does these steps with the list open.
-pub fn on_list(tab: BrowserTab, steps: fn()) {
-  tab.click(css(".to-review"))
-  steps()
-  if tab.count(css(".sessions")) > 0 { tab.click("Close") }
-}
-
-// A part of the session at this place on the list, counting from 1.
-pub fn in_session(place: Int, selector: Str, text: Str? = none) -> Text {
-  css(".sessions > li:nth-child({place}) {selector}", text: text)
-}
-
-pub fn answer(tab: BrowserTab, place: Int, verdict: Str) {
-  on_list(tab, () => tab.click(in_session(place, "button", verdict)))
-}
-
-// A line for each session, after checking the count on the list's button.
-pub fn to_review(tab: BrowserTab) -> List<Text> {
-  var lines = List<Text>()
-  if tab.count(css(".to-review")) == 0 { return lines }
-  count = tab.texts(css(".to-review .count"))
-  on_list(tab, () => {
-    for place in 1..=tab.count(css(".sessions > li")) {
-      var parts = tab.texts(in_session(place, ":is(h3, [aria-pressed=true], .summary > *, .state)"))
-      minutes = in_session(place, "input")
-      if tab.count(minutes) > 0 { parts.insert(1, "{tab.value(minutes)} min") }
-      lines.push(parts.join(", "))
-    }
-  })
-
-  expect count == ["{lines.size}"]
-  lines
-}
-
-pub fn is_cleared_within_a_minute(tab: BrowserTab) -> Bool {
-  becomes_true(1m, () => tab.count(css(".to-review")) == 0)
-}
-
-// Whatever the page says of its own accord, such as an error or a warning about unsaved work.
-pub fn complaints(tab: BrowserTab) -> List<Text> {
-  tab.texts(css("#notices, [role=alert]")).filter(it => not it.is_empty()) + tab.browser_messages()
 }
 
 // ## Timing
@@ -118,8 +70,6 @@ fn time_a_round(tab: BrowserTab) {
   time(tab, "Chess", 6m + 30s)
   time(tab, "Haiku", 10m + 10s)
 }
-
-fn scores(tab: BrowserTab) -> List<Text> { tab.texts(css(".score small")) }
 
 // Case 1.
 test "a teacher times a round, and answers its sessions in any order" with scenarios, test_tabs {
@@ -460,10 +410,6 @@ test "an answer waits for a server that's down" with scenarios, test_tabs {
 }
 
 // ## When the list of activities changes
-
-fn delete_activity(lead: TestClient, id: Str) {
-  lead.send(Server.activities.delete(Seen.of(lead.send(Server.activities.one(id)))))
-}
 
 const deleted = "This activity has been deleted, so the session can only be discarded."
 

@@ -2,9 +2,10 @@
 import test_tabs { css }
 import server/scenarios { kill, start, wait }
 import ../share/session { Ending, Session, Verdict }
+import ./helpers/lessons { own_sessions }
+import ./helpers/rounds { answer, complaints, in_session, on_list, time, to_review }
 import ./main { play }
-import ./reviews { own_sessions }
-import ./timing { Ward, answer, complaints, in_session, on_list, time, to_review, ward }
+import ./timing { Ward, ward }
 
 type Network = ok | offline | loses_requests | loses_replies
 type Step = timed(Ending) | answered(Verdict) | discarded | network(Network) | switched | restarted

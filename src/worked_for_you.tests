@@ -1,13 +1,12 @@
 // Scenes of how Find shows what has worked for the teacher who is looking.
-import test_tabs { BrowserTab, css, open_tab, role }
+import test_tabs { BrowserTab, open_tab, role }
 import server/scenarios { TestClient, becomes_true, move_clock, wait }
-import ./account { sign_in_by_form }
-import ./activities { add_activity }
-import ./finder { out_of_date }
+import ./helpers/accounts { invited }
+import ./helpers/lessons { add_activity, bad, good, review }
+import ./helpers/rounds { answer, is_cleared_within_a_minute, time }
+import ./helpers/screens { out_of_date, ranking, scores, sign_in_by_form }
 import ./main { play }
-import ./people { invited }
-import ./reviews { bad, good, review }
-import ./timing { answer, is_cleared_within_a_minute, time }
+import ./finder
 
 data Teachers { ann: TestClient, bo: TestClient, lee: TestClient }
 
@@ -15,24 +14,6 @@ data Teachers { ann: TestClient, bo: TestClient, lee: TestClient }
 fn teachers() -> Teachers {
   Teachers { ann: invited("ann").0, bo: invited("bo").0, lee: invited("lee", :lead).0 }
 }
-
-// Those that went well, went badly and are untried, as in "Haiku (once), Atlas / Chess / Dice".
-fn ranking(tab: BrowserTab) -> Text {
-  ["#went-well ol", "#went-badly ol", "#untried ul"]
-    .map(list => {
-      rows = List.filled_by(tab.count(css("{list} h3")), i => "{list} > li:nth-child({i + 1})")
-      rows.map(row => title_and_count(tab, row)).join(", ")
-    })
-    .join(" / ")
-}
-
-fn title_and_count(tab: BrowserTab, row: Str) -> Text {
-  title = tab.texts(css("{row} h3")).join("")
-  [words] = tab.texts(css("{row} .own")) else return title
-  "{title} ({words.strip_prefix("Worked for you ") else panic("it says {words}")})"
-}
-
-fn figures(tab: BrowserTab) -> List<Text> { tab.texts(css(".score small")) }
 
 // Atlas has one worthwhile review, by Bo, and Haiku has one, by Ann.
 fn teachers_with_a_tie() -> Teachers {
@@ -50,7 +31,7 @@ test "of two activities that tie, each teacher gets their own first" with scenar
     expect tabs.map(tab => ranking(tab))
       == ["Haiku (once), Atlas /  / ", "Atlas (once), Haiku /  / ", "Atlas, Haiku /  / "]
     for tab in tabs {
-      expect figures(tab) == ["1 of 1 worthwhile", "1 of 1 worthwhile"]
+      expect scores(tab) == ["1 of 1 worthwhile", "1 of 1 worthwhile"]
     }
   })
 }
@@ -87,7 +68,7 @@ test "each teacher sees their own counts, which don't outweigh a better record"
     ]
 
     for tab in tabs {
-      expect figures(tab) == ["2 of 2 worthwhile", "1 of 1 worthwhile", "3 of 4 worthwhile"]
+      expect scores(tab) == ["2 of 2 worthwhile", "1 of 1 worthwhile", "3 of 4 worthwhile"]
     }
   })
 }
@@ -180,7 +161,7 @@ test "a timed session counts only once its answer has been saved" with scenarios
     tab.set_network(:ok)
     expect is_cleared_within_a_minute(tab)
     expect becomes_true(15s, () => ranking(tab) == "Haiku (once), Atlas /  / ")
-    expect figures(tab) == ["2 of 2 worthwhile", "2 of 2 worthwhile"]
+    expect scores(tab) == ["2 of 2 worthwhile", "2 of 2 worthwhile"]
   })
 }
 
