@@ -5,8 +5,8 @@ import ./helpers/accounts { invited, signed_in }
 import ./helpers/lessons { add_activity, details_for, good, own_sessions, review }
 import ./helpers/screens { groups }
 import ./main { play }
-import ./reviews
 import ./people
+import ./reviews
 
 test "the list starts empty, and a visitor can't read it" with scenarios, test_tabs {
   play(() => {

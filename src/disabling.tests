@@ -6,9 +6,10 @@ import ./helpers/accounts {
   at_limit, can_sign_in, disable, enable, gets_no_mail, give_role, id_of, invite, invite_guests,
   invited, invitees, joins, mailed_code, signed_in,
 }
+import ./helpers/lessons { add_activity, good, review }
 import ./helpers/screens { choose, labels }
+import ./helpers/team { Team, team }
 import ./main { play }
-import ./team { Team, team }
 import ./people
 
 const needs_admin = "An admin disabled this person, so it takes an admin to change that."
@@ -32,7 +33,9 @@ fn check_review_stands(viewer: TestClient, origami_id: Str) {
 
 test "an admin's disabling stands until any admin undoes it" with scenarios, test_tabs {
   play(() => {
-    Team { ada, bea, kim, origami_id, .. } = team()
+    (Team { ann, kim, ada, .. }, (bea, _)) = (team(), invited("bea", :admin))
+    origami_id = add_activity(kim, "Origami")
+    review(ann, origami_id, [good(5)])
     disable(ada, "ann")
     tab = kim.open_tab("/people")
     expect labels(tab, "ann") == ["Disabled by an admin"]

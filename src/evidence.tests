@@ -2,11 +2,11 @@ import calls { Seen }
 import test_tabs { BrowserTab, css }
 import server/scenarios { anonymous, wait }
 import server/two_worlds
+import ./activities
 import ./helpers/accounts { invited }
 import ./helpers/lessons { add_activity, bad, good, review }
 import ./main { play }
 import ./reviews
-import ./activities
 
 // Gives the top and the height of one part of each of the chart's columns.
 fn bars(tab: BrowserTab, part: Str) -> Text {

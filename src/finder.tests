@@ -1,10 +1,10 @@
 import test_tabs { css }
 import server/scenarios { TestClient, becomes_true, kill, start, wait }
+import ./activities
 import ./helpers/accounts { invited }
 import ./helpers/lessons { add_activity, bad, details_for, good, review }
 import ./helpers/screens { groups, out_of_date, scores }
 import ./main { play }
-import ./activities
 
 // Chess only works when there's time, and the mural has never been tried in under 11 minutes.
 fn fill_list(lead: TestClient, colleague: TestClient) {

@@ -6,10 +6,10 @@ import ./helpers/accounts {
   at_limit, disable, gets_no_mail, id_of, invite, invite_guests, invited, invitees, joins,
 }
 import ./helpers/screens { labels }
+import ./helpers/team { Team, team }
 import ./main { play }
-import ./roles { Role }
-import ./team { Team, team }
 import ./people
+import ./roles { Role }
 
 test "a sender may have 200 invitations waiting, and no more" with scenarios, test_tabs {
   set_time_limit(3m)

@@ -6,15 +6,15 @@ import ./helpers/accounts {
   signed_in,
 }
 import ./helpers/screens { choose, labels }
+import ./helpers/team { Team, team }
 import ./main { play }
+import ./people
 import ./reset
 import ./roles { Role }
-import ./team { Team, team }
-import ./people
 
 test "someone who is disabled can't get back in by their own invitation" with scenarios {
   play(() => {
-    Team { ada, bea, lee, .. } = team()
+    (Team { ada, lee, .. }, (bea, _)) = (team(), invited("bea", :admin))
     (name, sender, given) = each(("ada", copy ada, Role.admin), ("lee", copy lee, Role.teacher))
     link = invite(sender, "max", given)
     disable(bea, name)
@@ -24,7 +24,7 @@ test "someone who is disabled can't get back in by their own invitation" with sc
 
 test "a disabling that would withdraw an invitation asks first" with scenarios, test_tabs {
   play(() => {
-    Team { ada, bea, .. } = team()
+    (Team { ada, .. }, (bea, _)) = (team(), invited("bea", :admin))
     (link, tab) = (invite(ada, "max", :admin), bea.open_tab("/people"))
     before = bea.send(Server.people.list())
     choose(tab, "ada", "Disable")

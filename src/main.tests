@@ -4,7 +4,7 @@ import server/rules
 import server/scenarios { kill, start }
 import ./helpers/accounts { can_sign_in, disable, enable, invite, joins }
 import ./helpers/screens { choose, labels }
-import ./team { Team, team }
+import ./helpers/team { Team, team }
 
 // Starts the server and runs a scene.
 pub fn play(scene: fn()) { play_with(main, scene) }

@@ -1,10 +1,10 @@
 // How the screens fit a phone. These need layout, so they run in Chromium.
 import test_tabs { BoundingBox, css }
 import server/scenarios { wait }
-import ./helpers/lessons { add_activity, bad, good, review }
+import ./helpers/lessons { activity_id, add_activity, bad, good, review }
 import ./helpers/rounds { in_session, time, to_review }
+import ./helpers/team { Team, team_with_activities }
 import ./main { play }
-import ./timing { Ward, ward }
 
 fn bottom(box: BoundingBox) -> F64 { box.y + box.height }
 
@@ -12,7 +12,7 @@ test "on a phone, the list takes no room from the ranking, and no notice covers 
     with scenarios, test_tabs {
   set_time_limit(3m)
   play(() => {
-    tab = ward().lee.open_tab("/")
+    tab = team_with_activities().lee.open_tab("/")
     tab.resize(360, 740)
     height = tab.bounding_box(css("main")).height
     for _ in 0..5 { time(tab, "Haiku", 1s) }
@@ -42,7 +42,7 @@ test "on a phone, the list takes no room from the ranking, and no notice covers 
 test "on a phone, each of My reviews takes three lines" with scenarios, test_tabs {
   set_time_limit(3m)
   play(() => {
-    Ward { ann, lee, .. } = ward()
+    Team { ann, lee, .. } = team_with_activities()
     review(ann, add_activity(lee, "Paper cranes ".repeat(6)), [bad(240, :interrupted)])
     tab = ann.open_tab("/reviews")
     for width in [320, 390, 740] {
@@ -61,7 +61,8 @@ test "on a phone, each of My reviews takes three lines" with scenarios, test_tab
 test "on a phone, a teacher's count adds one line to an activity" with scenarios, test_tabs {
   set_time_limit(3m)
   play(() => {
-    Ward { ann, lee, chess_id, .. } = ward()
+    Team { ann, lee, .. } = team_with_activities()
+    chess_id = activity_id(ann, "Chess")
     review(ann, chess_id, List.filled(100, good(5)))
     (own, others) = (ann.open_tab("/"), lee.open_tab("/"))
     chess = css(".ranked > li:first-child")

@@ -1,9 +1,9 @@
 import test_tabs { open_tab }
 import server/scenarios { anonymous }
+import ./account
 import ./helpers/accounts { invited }
 import ./helpers/screens { choose_new_password, sign_in_by_form }
 import ./main { play }
-import ./account
 
 test "a mailed link replaces a forgotten password, and works once" with scenarios, test_tabs {
   play(() => {

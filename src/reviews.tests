@@ -1,6 +1,7 @@
 import tasks
 import test_tabs { css, role }
 import server/scenarios { anonymous, kill, start, wait }
+import ./activities
 import ./evidence
 import ./finder
 import ./helpers/accounts { invited }
@@ -8,7 +9,6 @@ import ./helpers/lessons { add_activity, bad, good, own_sessions, review }
 import ./helpers/screens { fill_in }
 import ./main { play }
 import ./people
-import ./activities
 
 // ## Without the page
 

@@ -3,13 +3,13 @@ import test_tabs { BrowserTab, css, open_tab }
 import extra/data_table { Query }
 import server/scenarios { anonymous, checkpoint, move_clock, wait }
 import ./evidence
-import ./helpers/accounts { disable, enable, invited, mailed_code, signed_in }
-import ./helpers/lessons { add_activity, good, own_sessions }
+import ./helpers/accounts { disable, enable, mailed_code, signed_in }
+import ./helpers/lessons { activity_id, add_activity, good, own_sessions }
 import ./helpers/rounds { answer, in_session, time, to_review }
 import ./helpers/screens { choose_new_password, follow_link, sign_in_by_form }
+import ./helpers/team { Team, team_with_activities }
 import ./main { play }
 import ./reset
-import ./timing { Ward, ward }
 import ./reviews
 
 // Ann signs in on the ward's tablet, times two sessions, and starts a third.
@@ -42,7 +42,7 @@ test "Sign out asks first, and then erases the timer and the list, whoever signs
     with scenarios, test_tabs {
   set_time_limit(2m)
   play(() => {
-    _ = (ward(), invited("bo"))
+    _ = team_with_activities()
     (tablet, other_tab) = (busy_tablet(), open_tab("/activities"))
     tablet.click("Your account")
     tablet.click("Sign out")
@@ -65,7 +65,7 @@ test "Sign out asks first, and then erases the timer and the list, whoever signs
 
 test "a running timer alone is asked about, and so is one session alone" with scenarios, test_tabs {
   play(() => {
-    tab = ward().ann.open_tab("/")
+    tab = team_with_activities().ann.open_tab("/")
     tab.click("Start Haiku")
     if each(false, true) { tab.click("Finish") }
     tab.visit("/account")
@@ -76,7 +76,7 @@ test "a running timer alone is asked about, and so is one session alone" with sc
 
 test "a sign-out with no network erases them too, even an answer" with scenarios, test_tabs {
   play(() => {
-    Ward { ann, .. } = ward()
+    Team { ann, .. } = team_with_activities()
     tablet = busy_tablet()
     tablet.set_network(:offline)
     answer(tablet, 1, "Worthwhile")
@@ -96,7 +96,7 @@ test "a sign-out with no network erases them too, even an answer" with scenarios
 test "choosing a new password keeps one's own sessions, and asks about a colleague's"
     with scenarios, test_tabs {
   play(() => {
-    _ = (ward(), invited("bo"))
+    _ = team_with_activities()
     (tablet, since, name) = (busy_tablet(), checkpoint(), each("ann", "bo"))
     anonymous().send(Server.reset.send_link("{name}@example.com"))
     follow_link(tablet, mailed_code(name, since), "another-password")
@@ -113,7 +113,7 @@ test "choosing a new password keeps one's own sessions, and asks about a colleag
 test "if a sign-in ends with no sign-out, only its own teacher gets them back"
     with scenarios, test_tabs {
   play(() => {
-    _ = (ward(), invited("bo"))
+    _ = team_with_activities()
     (tablet, admin) = (busy_tablet(), signed_in("admin"))
     disable(admin, "ann")
     enable(admin, "ann")
@@ -141,7 +141,7 @@ fn expired_tablet() -> BrowserTab {
 test "an answer outlasts a sign-in that expires, and is then saved as its teacher's"
     with scenarios, test_tabs {
   play(() => {
-    _ = ward()
+    _ = team_with_activities()
     tablet = expired_tablet()
     tablet.set_network(:ok)
     wait(1m)
@@ -157,7 +157,7 @@ test "an answer outlasts a sign-in that expires, and is then saved as its teache
 test "a colleague who signs in beside her open tab sees nothing of hers, and gains no review"
     with scenarios, test_tabs {
   play(() => {
-    _ = (ward(), invited("bo"))
+    _ = team_with_activities()
     tablet = expired_tablet()
 
     // Her tab either finds out that her sign-in has ended, or sends its answer just as he signs in.
@@ -179,8 +179,8 @@ test "a forgotten password keeps a teacher's sessions, and shows a colleague non
     with scenarios, test_tabs {
   set_time_limit(2m)
   play(() => {
-    Ward { lee, .. } = ward()
-    _ = (invited("bo"), add_activity(lee, "Atlas"))
+    Team { lee, .. } = team_with_activities()
+    _ = add_activity(lee, "Atlas")
     tablet = open_tab("/")
     sign_in_by_form(tablet, "ann", "a-password")
     tablet.set_network(:offline)
@@ -218,7 +218,7 @@ fn has_spare(tab: BrowserTab) -> Bool {
 
 test "the list has a spare copy for just ten minutes after a sign-in" with scenarios, test_tabs {
   play(() => {
-    _ = ward()
+    _ = team_with_activities()
     var tablet = busy_tablet()
     expect has_spare(tablet)
     is_left_open = each(true, false)
@@ -232,7 +232,8 @@ test "the list has a spare copy for just ten minutes after a sign-in" with scena
 
 test "nothing is saved for someone who is disabled" with scenarios, test_tabs {
   play(() => {
-    Ward { lee, chess_id, .. } = ward()
+    Team { lee, .. } = team_with_activities()
+    chess_id = activity_id(lee, "Chess")
     tablet = busy_tablet()
     tablet.set_network(:offline)
     answer(tablet, 2, "Worthwhile")

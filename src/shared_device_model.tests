@@ -3,12 +3,12 @@
 import random
 import test_tabs { BrowserTab, css, open_tab }
 import server/scenarios { anonymous, becomes_true, checkpoint, move_clock }
-import ./helpers/accounts { disable, enable, invited, mailed_code, signed_in }
+import ./helpers/accounts { disable, enable, mailed_code, signed_in }
 import ./helpers/rounds { to_review }
 import ./helpers/screens { choose_new_password, follow_link, sign_in_by_form }
+import ./helpers/team { team_with_activities }
 import ./main { play }
 import ./reset
-import ./timing { ward }
 
 type Who = ann | bo
 type Step = timer | sign_in | sign_out | expiry | disabling | new_password | new_tab
@@ -47,7 +47,7 @@ test "only a confirmed sign-out or a colleague's sign-in erases timed sessions" 
     with scenarios, test_tabs {
   set_time_limit(5m)
   play(() => {
-    _ = (ward(), invited("bo"))
+    _ = team_with_activities()
     var tab = open_tab("/"), device = Device { teacher: :ann }, rng = random.new(seed)
     sign_in_by_form(tab, "ann", "a-password")
     for _ in 0..30 {

@@ -3,37 +3,24 @@ import calls { Edit, Seen }
 import test_tabs { BrowserTab, TestFile, css, role }
 import extra/data_table { Query }
 import server/scenarios { TestClient, becomes_true, kill, start, wait }
-import ../share/activity { Details }
-import ./helpers/accounts { invited }
+import ./activities
 import ./helpers/lessons {
-  add_activity, bad, delete_activity, details_for, good, own_sessions, review,
+  activity_id, add_activity, bad, delete_activity, good, own_sessions, rename_activity,
 }
 import ./helpers/rounds {
   answer, complaints, in_session, is_cleared_within_a_minute, on_list, read_steps, time, to_review,
 }
 import ./helpers/screens { fill_in, groups, out_of_date, scores }
+import ./helpers/team { Team, team_with_activities }
 import ./main { play }
-import ./activities
 import ./reviews
-
-pub data Ward { ann: TestClient, lee: TestClient, haiku_id: Text, chess_id: Text }
-
-// Ann is a teacher, and Lee is a lead teacher. Haiku has one review, by Lee, and Chess has none.
-pub fn ward() -> Ward {
-  (ann, lee) = (invited("ann").0, invited("lee", :lead).0)
-  haiku = Details { ..details_for("Haiku"), steps: "Count the syllables.", materials: "A pencil" }
-  haiku_id = lee.send(Server.activities.add(haiku))
-  review(lee, haiku_id, [good(6)])
-  chess_id = add_activity(lee, "Chess")
-  Ward { ann, lee, haiku_id, chess_id }
-}
 
 // ## Timing
 
 test "a timer shows its own activity's steps and materials, with no network"
     with scenarios, test_tabs {
   play(() => {
-    tab = ward().ann.open_tab("/")
+    tab = team_with_activities().ann.open_tab("/")
     tab.set_network(:offline)
     (title, steps) = each(
       ("Haiku", "Count the syllables. / A pencil"),
@@ -46,7 +33,8 @@ test "a timer shows its own activity's steps and materials, with no network"
 
 test "one timer runs at a time, outlasts a reload, and can be discarded" with scenarios, test_tabs {
   play(() => {
-    Ward { ann, haiku_id, .. } = ward()
+    Team { ann, .. } = team_with_activities()
+    haiku_id = activity_id(ann, "Haiku")
     (tab, other) = (ann.open_tab("/activities/{haiku_id}"), ann.open_tab("/"))
     tab.click("Start Haiku")
     expect other.is_disabled("Start Chess")
@@ -75,7 +63,7 @@ fn time_a_round(tab: BrowserTab) {
 test "a teacher times a round, and answers its sessions in any order" with scenarios, test_tabs {
   set_time_limit(2m)
   play(() => {
-    Ward { ann, .. } = ward()
+    Team { ann, bo, .. } = team_with_activities()
     tab = ann.open_tab("/")
     time_a_round(tab)
     round: List<Text> = [
@@ -98,7 +86,7 @@ test "a teacher times a round, and answers its sessions in any order" with scena
     }
 
     expect to_review(ann.open_tab("/", browser: "laptop")).is_empty()
-    colleague = invited("bo").0.open_tab("/")
+    colleague = bo.open_tab("/")
     expect groups(colleague) == "Haiku /  / Chess" and scores(colleague) == ["1 of 1 worthwhile"]
 
     answer(tab, 3, "Worthwhile")
@@ -122,7 +110,9 @@ test "however the ordinary form is reached, it mentions a timed session and leav
     with scenarios, test_tabs {
   set_time_limit(3m)
   play(() => {
-    Ward { ann, haiku_id, chess_id, .. } = ward()
+    Team { ann, .. } = team_with_activities()
+    haiku_id = activity_id(ann, "Haiku")
+    chess_id = activity_id(ann, "Chess")
     tab = ann.open_tab("/")
     tab.click("Start Chess")
     wait(30s)
@@ -151,7 +141,8 @@ test "however the ordinary form is reached, it mentions a timed session and leav
 test "a session of over 240 minutes needs its minutes, and its ending can be corrected"
     with scenarios, test_tabs {
   play(() => {
-    Ward { ann, haiku_id, .. } = ward()
+    Team { ann, .. } = team_with_activities()
+    haiku_id = activity_id(ann, "Haiku")
     first = ann.open_tab("/")
     first.click("Start Haiku")
     first.close()
@@ -189,7 +180,7 @@ test "a session of over 240 minutes needs its minutes, and its ending can be cor
 
 test "a session is discarded only after confirming, and no other goes" with scenarios, test_tabs {
   play(() => {
-    Ward { ann, .. } = ward()
+    Team { ann, .. } = team_with_activities()
     tab = ann.open_tab("/")
     for length in [30s, 90s] { time(tab, "Haiku", length) }
     for choice in ["Cancel", "Discard"] {
@@ -222,7 +213,7 @@ fn running_id(tab: BrowserTab) -> Int {
 test "two tabs that give different answers at once save one, and show no error"
     with scenarios, test_tabs {
   play(() => {
-    Ward { ann, .. } = ward()
+    Team { ann, .. } = team_with_activities()
     (tab, other) = (ann.open_tab("/"), ann.open_tab("/"))
     tab.click("Start Chess")
     id = running_id(tab)
@@ -248,7 +239,7 @@ test "two tabs that give different answers at once save one, and show no error"
 
 test "a tab that's behind can't discard or correct an answer" with scenarios, test_tabs {
   play(() => {
-    Ward { ann, .. } = ward()
+    Team { ann, .. } = team_with_activities()
     (tab, other) = (ann.open_tab("/"), ann.open_tab("/"))
     tab.set_network(:offline)
     tab.click("Start Chess")
@@ -269,7 +260,7 @@ test "a tab that's behind can't discard or correct an answer" with scenarios, te
 
 test "a timer that's stopped twice is one session" with scenarios, test_tabs {
   play(() => {
-    Ward { ann, .. } = ward()
+    Team { ann, .. } = team_with_activities()
     tab = ann.open_tab("/")
     tab.click("Start Chess")
     running = tab.stored(:local, "timer")
@@ -291,7 +282,7 @@ test "a timer that's stopped twice is one session" with scenarios, test_tabs {
 test "a tab that hasn't heard of the next timer can't stop, discard or replace it"
     with scenarios, test_tabs {
   play(() => {
-    tab = ward().ann.open_tab("/")
+    tab = team_with_activities().ann.open_tab("/")
     tab.click("Start Chess")
     next = tab.stored(:local, "timer")
     tab.store(:local, "timer", none)
@@ -310,7 +301,7 @@ test "a tab that hasn't heard of the next timer can't stop, discard or replace i
 test "a round with no network is saved when the app is next opened" with scenarios, test_tabs {
   set_time_limit(2m)
   play(() => {
-    Ward { ann, .. } = ward()
+    Team { ann, .. } = team_with_activities()
     tab = ann.open_tab("/")
     tab.set_network(:offline)
     tab.click("Haiku")
@@ -344,7 +335,7 @@ test "a round with no network is saved when the app is next opened" with scenari
 // Case 3.
 test "an answer whose reply was lost undoes no later edit or deletion" with scenarios, test_tabs {
   play(() => {
-    Ward { ann, .. } = ward()
+    Team { ann, .. } = team_with_activities()
     phone = ann.open_tab("/")
     time(phone, "Haiku", 30s)
     phone.set_network(:lost_reply(1))
@@ -375,7 +366,7 @@ test "an answer is saved once, whatever becomes of its request or its tab"
     with scenarios, test_tabs {
   set_time_limit(3m)
   play(() => {
-    Ward { ann, .. } = ward()
+    Team { ann, .. } = team_with_activities()
     var tab = ann.open_tab("/")
     time(tab, "Chess", 30s)
     tab.set_network(each(:lost_request(100), :lost_reply(100), :late_request(25s), :offline))
@@ -398,7 +389,7 @@ test "an answer is saved once, whatever becomes of its request or its tab"
 
 test "an answer waits for a server that's down" with scenarios, test_tabs {
   play(() => {
-    Ward { ann, .. } = ward()
+    Team { ann, .. } = team_with_activities()
     tab = ann.open_tab("/")
     time(tab, "Chess", 30s)
     kill()
@@ -425,7 +416,9 @@ fn discard_chess(tab: BrowserTab) {
 test "a deleted activity's session holds up no other, and a retired one's is saved"
     with scenarios, test_tabs {
   play(() => {
-    Ward { ann, lee, haiku_id, chess_id } = ward()
+    Team { ann, lee, .. } = team_with_activities()
+    haiku_id = activity_id(ann, "Haiku")
+    chess_id = activity_id(ann, "Chess")
     tab = ann.open_tab("/")
     tab.set_network(:offline)
     for place, title in ["Chess", "Haiku"] {
@@ -434,12 +427,7 @@ test "a deleted activity's session holds up no other, and a retired one's is sav
     }
 
     delete_activity(lee, chess_id)
-    haiku = lee.send(Server.activities.one(haiku_id)).details
-    _ = lee.send(Server.activities.update(haiku_id, Edit.of(haiku, Details {
-      ..haiku,
-      title: "Short poems",
-    })))
-
+    rename_activity(lee, haiku_id, "Short poems")
     lee.send(
       Server.activities.set_retired(Seen.of(lee.send(Server.activities.one(haiku_id))), true)
     )
@@ -457,7 +445,8 @@ test "a deleted activity's session holds up no other, and a retired one's is sav
 
 test "a session says that its activity was deleted before it's answered" with scenarios, test_tabs {
   play(() => {
-    Ward { ann, lee, chess_id, .. } = ward()
+    Team { ann, lee, .. } = team_with_activities()
+    chess_id = activity_id(ann, "Chess")
     tab = ann.open_tab("/")
     tab.click("Start Chess")
     delete_activity(lee, chess_id)
@@ -472,7 +461,7 @@ test "a session says that its activity was deleted before it's answered" with sc
 
 test "a tab that hasn't heard of a new activity doesn't call it deleted" with scenarios, test_tabs {
   play(() => {
-    Ward { ann, lee, .. } = ward()
+    Team { ann, lee, .. } = team_with_activities()
     behind = ann.open_tab("/")
     behind.hide()
     _ = add_activity(lee, "Origami")
@@ -489,8 +478,8 @@ test "a tab that hasn't heard of a new activity doesn't call it deleted" with sc
 // ## A timer from the last release
 
 // Returns a tab that has just been opened where that release left a timer of Haiku, from 8:50.
-fn with_old_timer(teacher: TestClient, haiku_id: Str, stopped: Str) -> BrowserTab {
-  tab = teacher.open_tab("/")
+fn with_old_timer(teacher: TestClient, stopped: Str) -> BrowserTab {
+  (tab, haiku_id) = (teacher.open_tab("/"), activity_id(teacher, "Haiku"))
   start = `{"activity_id":"` + haiku_id + `","title":"Haiku","started_at":"2027-03-01T08:50:00Z"`
   tab.store(:local, "timer", start + `,"stopped":` + stopped + "}", is_heard: false)
   tab.reload()
@@ -499,8 +488,8 @@ fn with_old_timer(teacher: TestClient, haiku_id: Str, stopped: Str) -> BrowserTa
 
 test "an old timer that's running goes on, and has its steps" with scenarios, test_tabs {
   play(() => {
-    Ward { ann, haiku_id, .. } = ward()
-    tab = with_old_timer(ann, haiku_id, "null")
+    Team { ann, .. } = team_with_activities()
+    tab = with_old_timer(ann, "null")
     expect tab.texts(css("[role=timer]")) == ["10:00"]
     expect read_steps(tab) == "Count the syllables. / A pencil"
     tab.click("Finish")
@@ -512,9 +501,9 @@ test "an old timer that's running goes on, and has its steps" with scenarios, te
 // The end of case 7.
 test "an old timer that was stopped is on the list, once" with scenarios, test_tabs {
   play(() => {
-    Ward { ann, haiku_id, .. } = ward()
+    Team { ann, .. } = team_with_activities()
     id = each(`,"id":7`, `,"id":null`, "")
-    tab = with_old_timer(ann, haiku_id, `{"minutes":4,"ending":"interrupted"` + id + "}")
+    tab = with_old_timer(ann, `{"minutes":4,"ending":"interrupted"` + id + "}")
     for each_tab in [tab, ann.open_tab("/")] {
       each_tab.reload()
       expect to_review(each_tab) == ["Haiku, 4 min, Interrupted"]
@@ -529,8 +518,8 @@ test "an old timer that was stopped is on the list, once" with scenarios, test_t
 
 test "an old timer that ran too long says when it started" with scenarios, test_tabs {
   play(() => {
-    Ward { ann, haiku_id, .. } = ward()
-    tab = with_old_timer(ann, haiku_id, `{"minutes":null,"ending":"finished","id":7}`)
+    Team { ann, .. } = team_with_activities()
+    tab = with_old_timer(ann, `{"minutes":null,"ending":"finished","id":7}`)
     expect to_review(tab) == ["Haiku,  min, Finished"]
     on_list(tab, () => { expect tab.is_visible("Started Mar 1, 2027, 8:50 AM") })
   })
@@ -538,9 +527,10 @@ test "an old timer that ran too long says when it started" with scenarios, test_
 
 test "an old timer whose review was saved doesn't ask again" with scenarios, test_tabs {
   play(() => {
-    Ward { ann, haiku_id, .. } = ward()
+    Team { ann, .. } = team_with_activities()
+    haiku_id = activity_id(ann, "Haiku")
     _ = ann.send(Server.reviews.add(haiku_id, bad(4), 7))
-    tab = with_old_timer(ann, haiku_id, `{"minutes":4,"ending":"finished","id":7}`)
+    tab = with_old_timer(ann, `{"minutes":4,"ending":"finished","id":7}`)
     wait(1s)
     tab.reload()
     expect to_review(tab).is_empty() and own_sessions(ann) == [bad(4)]

@@ -4,8 +4,8 @@ import server/scenarios { kill, start, wait }
 import ../share/session { Ending, Session, Verdict }
 import ./helpers/lessons { own_sessions }
 import ./helpers/rounds { answer, complaints, in_session, on_list, time, to_review }
+import ./helpers/team { Team, team_with_activities }
 import ./main { play }
-import ./timing { Ward, ward }
 
 type Network = ok | offline | loses_requests | loses_replies
 type Step = timed(Ending) | answered(Verdict) | discarded | network(Network) | switched | restarted
@@ -16,7 +16,7 @@ test "each answer is saved once as given, and other sessions stay until they're 
 ) with scenarios, test_tabs {
   set_time_limit(5m)
   play(() => {
-    Ward { ann, .. } = ward()
+    Team { ann, .. } = team_with_activities()
     var tab = ann.open_tab("/"), other = ann.open_tab("/")
 
     // The model. Each session is given its own number of minutes, by which it's known.

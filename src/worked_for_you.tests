@@ -1,23 +1,16 @@
 // Scenes of how Find shows what has worked for the teacher who is looking.
 import test_tabs { BrowserTab, open_tab, role }
-import server/scenarios { TestClient, becomes_true, move_clock, wait }
-import ./helpers/accounts { invited }
+import server/scenarios { becomes_true, move_clock, wait }
+import ./finder
 import ./helpers/lessons { add_activity, bad, good, review }
 import ./helpers/rounds { answer, is_cleared_within_a_minute, time }
 import ./helpers/screens { out_of_date, ranking, scores, sign_in_by_form }
+import ./helpers/team { Team, team }
 import ./main { play }
-import ./finder
-
-data Teachers { ann: TestClient, bo: TestClient, lee: TestClient }
-
-// Lee is the lead teacher.
-fn teachers() -> Teachers {
-  Teachers { ann: invited("ann").0, bo: invited("bo").0, lee: invited("lee", :lead).0 }
-}
 
 // Atlas has one worthwhile review, by Bo, and Haiku has one, by Ann.
-fn teachers_with_a_tie() -> Teachers {
-  staff = teachers()
+fn team_with_a_tie() -> Team {
+  staff = team()
   review(staff.bo, add_activity(staff.lee, "Atlas"), [good(5)])
   review(staff.ann, add_activity(staff.lee, "Haiku"), [good(5)])
   staff
@@ -26,7 +19,7 @@ fn teachers_with_a_tie() -> Teachers {
 // Case 1.
 test "of two activities that tie, each teacher gets their own first" with scenarios, test_tabs {
   play(() => {
-    Teachers { ann, bo, lee } = teachers_with_a_tie()
+    Team { ann, bo, lee, .. } = team_with_a_tie()
     tabs = [ann, bo, lee].map(it => it.open_tab("/"))
     expect tabs.map(tab => ranking(tab))
       == ["Haiku (once), Atlas /  / ", "Atlas (once), Haiku /  / ", "Atlas, Haiku /  / "]
@@ -39,7 +32,7 @@ test "of two activities that tie, each teacher gets their own first" with scenar
 // Case 2.
 test "the higher count comes first, and an interrupted session counts" with scenarios, test_tabs {
   play(() => {
-    Teachers { ann, bo, lee } = teachers()
+    Team { ann, bo, lee, .. } = team()
     (atlas, chess, haiku) =
       (add_activity(lee, "Atlas"), add_activity(lee, "Chess"), add_activity(lee, "Haiku"))
     review(ann, chess, [good(5)])
@@ -56,7 +49,7 @@ test "the higher count comes first, and an interrupted session counts" with scen
 test "each teacher sees their own counts, which don't outweigh a better record"
     with scenarios, test_tabs {
   play(() => {
-    Teachers { ann, bo, lee } = teachers()
+    Team { ann, bo, lee, .. } = team()
     review(bo, add_activity(lee, "Atlas"), [good(5), good(5)])
     review(ann, add_activity(lee, "Chess"), [good(5)])
     review(ann, add_activity(lee, "Haiku"), [good(5), good(5), good(5), bad(5)])
@@ -77,7 +70,7 @@ test "each teacher sees their own counts, which don't outweigh a better record"
 test "a count settles a tie at exactly half, and among those that went badly"
     with scenarios, test_tabs {
   play(() => {
-    Teachers { ann, bo, lee } = teachers()
+    Team { ann, bo, lee, .. } = team()
     review(bo, add_activity(lee, "Atlas"), [good(5), good(5), bad(5), bad(5)])
     review(bo, add_activity(lee, "Chess"), [good(5), bad(5), bad(5)])
     review(ann, add_activity(lee, "Haiku"), [good(5), bad(5)])
@@ -91,7 +84,7 @@ test "a count settles a tie at exactly half, and among those that went badly"
 test "a count follows an edit and a deletion, in a tab that stays on Find too"
     with scenarios, test_tabs {
   play(() => {
-    Teachers { ann, .. } = teachers_with_a_tie()
+    Team { ann, .. } = team_with_a_tie()
     (tab, other) = (ann.open_tab("/"), ann.open_tab("/"))
     for (verdict, expected) in [
       ("Not worthwhile", "Atlas / Haiku / "),
@@ -116,7 +109,7 @@ test "a count follows an edit and a deletion, in a tab that stays on Find too"
 
 test "with the same count the title decides, however many activities tie" with scenarios {
   play(() => {
-    Teachers { ann, bo, lee } = teachers()
+    Team { ann, bo, lee, .. } = team()
     titles = List.filled_by(24, i => "Puzzle {i.zero_pad(2)}")
     for i, title in reverse titles {
       review(if i % 2 == 0 { bo } else { ann }, add_activity(lee, title), [good(5)])
@@ -131,7 +124,7 @@ test "with the same count the title decides, however many activities tie" with s
 
 test "a count leaves out sessions that took longer than the teacher has" with scenarios, test_tabs {
   play(() => {
-    Teachers { ann, lee, .. } = teachers()
+    Team { ann, lee, .. } = team()
     review(ann, add_activity(lee, "Haiku"), [good(10), good(11, :interrupted)])
     tab = ann.open_tab("/")
     expect ranking(tab) == "Haiku (once) /  / "
@@ -147,7 +140,7 @@ test "a count leaves out sessions that took longer than the teacher has" with sc
 // Case 6.
 test "a timed session counts only once its answer has been saved" with scenarios, test_tabs {
   play(() => {
-    Teachers { ann, bo, lee } = teachers()
+    Team { ann, bo, lee, .. } = team()
     review(bo, add_activity(lee, "Atlas"), [good(5), good(5)])
     review(bo, add_activity(lee, "Haiku"), [good(5)])
     tab = ann.open_tab("/")
@@ -167,7 +160,7 @@ test "a timed session counts only once its answer has been saved" with scenarios
 
 // Ann has Find open on the ward's tablet.
 fn anns_tablet() -> BrowserTab {
-  _ = teachers_with_a_tie()
+  _ = team_with_a_tie()
   tablet = open_tab("/")
   sign_in_by_form(tablet, "ann", "a-password")
   expect ranking(tablet) == "Haiku (once), Atlas /  / "

@@ -1,5 +1,5 @@
 // Activities and their reviews, without the page.
-import calls { Seen }
+import calls { Edit, Seen }
 import extra/data_table { Query }
 import server/scenarios { TestClient }
 import ../../share/activity { Ages, Details, Subject }
@@ -16,6 +16,16 @@ pub fn details_for(title: Str, subject: Subject = :art, ages: Ages = :any_age) -
 // Returns the new activity's id.
 pub fn add_activity(lead: TestClient, title: Str) -> Text {
   lead.send(Server.activities.add(details_for(title)))
+}
+
+pub fn activity_id(viewer: TestClient, title: Str) -> Text {
+  listed = viewer.send(Server.activities.list())
+  copy (listed.first_where(it => it.title == title) else panic("not listed")).id
+}
+
+pub fn rename_activity(lead: TestClient, id: Str, title: Str) {
+  details = lead.send(Server.activities.one(id)).details
+  _ = lead.send(Server.activities.update(id, Edit.of(details, Details { ..details, title })))
 }
 
 pub fn delete_activity(lead: TestClient, id: Str) {
