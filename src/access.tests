@@ -38,7 +38,7 @@ test "only a lead teacher can tell what a colleague's email address is" with sce
   })
 }
 
-// List what a lower role may use after `except`, so that a route that's added later is refused too.
+// These list just what a lower role may use, so a route that's added later has to be refused too.
 const only_for_members =
   "/_calls/* except /_calls/account/join /_calls/account/sign_in /_calls/reset/* /_calls/sign_out"
 
@@ -52,8 +52,7 @@ const changes_to_the_list = """
   /_calls/activities/one
   """
 
-// This is called for each of two users, on one server. If the test can't make an export work, it
-// prints a line to add here, and a release waits for that.
+// This is called for each of two users, on one server.
 fn set_up_users(name: Str) -> Customer {
   (user, signed_out, admin) = (invited(name).0, invited("old-{name}").0, signed_in("admin"))
   expect signed_out.post("/_calls/sign_out", "").status() == 204

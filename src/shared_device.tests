@@ -37,7 +37,6 @@ fn expect_none_there(tab: BrowserTab, name: Str) {
 
 const three_would_be_lost = "3 timed sessions would be lost. Sign out anyway?"
 
-// Case 7.
 test "Sign out asks first, and then erases the timer and the list, whoever signs in next"
     with scenarios, test_tabs {
   set_time_limit(2m)
@@ -126,7 +125,7 @@ test "if a sign-in ends with no sign-out, only its own teacher gets them back"
   })
 }
 
-// Case 8. With no network, Ann answers one of two sessions, and then her sign-in expires.
+// With no network, Ann answers one of two sessions, and then her sign-in expires.
 fn expired_tablet() -> BrowserTab {
   tablet = open_tab("/")
   sign_in_by_form(tablet, "ann", "a-password")

@@ -70,7 +70,7 @@ pub ReviewIndexes is store.Indexes<Text, Review> {
 }
 
 pub type State {
-  // By user id. Show these to others, and not email addresses.
+  // By user id. Teachers see each other's names, and not their email addresses.
   pub names: store.Table<Text, UserName, store.InMemory, NameIndexes> = store.Table(),
 
   // By id.

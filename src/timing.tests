@@ -59,7 +59,6 @@ fn time_a_round(tab: BrowserTab) {
   time(tab, "Haiku", 10m + 10s)
 }
 
-// Case 1.
 test "a teacher times a round, and answers its sessions in any order" with scenarios, test_tabs {
   set_time_limit(2m)
   play(() => {
@@ -137,7 +136,6 @@ test "however the ordinary form is reached, it mentions a timed session and leav
 
 // ## Correcting and discarding
 
-// Case 5.
 test "a session of over 240 minutes needs its minutes, and its ending can be corrected"
     with scenarios, test_tabs {
   play(() => {
@@ -209,7 +207,6 @@ fn running_id(tab: BrowserTab) -> Int {
   (stored.cut_text(`"id":`).1 else "").cut('}').0.to_int() else panic("it has an id")
 }
 
-// Case 4.
 test "two tabs that give different answers at once save one, and show no error"
     with scenarios, test_tabs {
   play(() => {
@@ -297,7 +294,6 @@ test "a tab that hasn't heard of the next timer can't stop, discard or replace i
 
 // ## Sending
 
-// Case 2.
 test "a round with no network is saved when the app is next opened" with scenarios, test_tabs {
   set_time_limit(2m)
   play(() => {
@@ -332,7 +328,6 @@ test "a round with no network is saved when the app is next opened" with scenari
   })
 }
 
-// Case 3.
 test "an answer whose reply was lost undoes no later edit or deletion" with scenarios, test_tabs {
   play(() => {
     Team { ann, .. } = team_with_activities()
@@ -412,7 +407,6 @@ fn discard_chess(tab: BrowserTab) {
   })
 }
 
-// Case 6.
 test "a deleted activity's session holds up no other, and a retired one's is saved"
     with scenarios, test_tabs {
   play(() => {
@@ -498,7 +492,6 @@ test "an old timer that's running goes on, and has its steps" with scenarios, te
   })
 }
 
-// The end of case 7.
 test "an old timer that was stopped is on the list, once" with scenarios, test_tabs {
   play(() => {
     Team { ann, .. } = team_with_activities()

@@ -1,4 +1,4 @@
-// Drawn rounds in two tabs, on a bad network, compared with a plain model of the ticket's rules.
+// Drawn rounds in two tabs, on a bad network, compared with a plain model of NOTES.md.
 import test_tabs { css }
 import server/scenarios { kill, start, wait }
 import ../share/session { Ending, Session, Verdict }

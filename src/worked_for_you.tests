@@ -16,7 +16,6 @@ fn team_with_a_tie() -> Team {
   staff
 }
 
-// Case 1.
 test "of two activities that tie, each teacher gets their own first" with scenarios, test_tabs {
   play(() => {
     Team { ann, bo, lee, .. } = team_with_a_tie()
@@ -29,7 +28,6 @@ test "of two activities that tie, each teacher gets their own first" with scenar
   })
 }
 
-// Case 2.
 test "the higher count comes first, and an interrupted session counts" with scenarios, test_tabs {
   play(() => {
     Team { ann, bo, lee, .. } = team()
@@ -45,7 +43,6 @@ test "the higher count comes first, and an interrupted session counts" with scen
   })
 }
 
-// Case 3.
 test "each teacher sees their own counts, which don't outweigh a better record"
     with scenarios, test_tabs {
   play(() => {
@@ -66,7 +63,6 @@ test "each teacher sees their own counts, which don't outweigh a better record"
   })
 }
 
-// Case 4.
 test "a count settles a tie at exactly half, and among those that went badly"
     with scenarios, test_tabs {
   play(() => {
@@ -80,7 +76,6 @@ test "a count settles a tie at exactly half, and among those that went badly"
   })
 }
 
-// Case 5.
 test "a count follows an edit and a deletion, in a tab that stays on Find too"
     with scenarios, test_tabs {
   play(() => {
@@ -137,7 +132,6 @@ test "a count leaves out sessions that took longer than the teacher has" with sc
 
 // ## With no network, and on a shared device
 
-// Case 6.
 test "a timed session counts only once its answer has been saved" with scenarios, test_tabs {
   play(() => {
     Team { ann, bo, lee, .. } = team()
@@ -167,7 +161,6 @@ fn anns_tablet() -> BrowserTab {
   tablet
 }
 
-// Case 7.
 test "the last ranking keeps its counts and its order, but not for the next person"
     with scenarios, test_tabs {
   play(() => {
