@@ -55,3 +55,14 @@ pub fn is_cleared_within_a_minute(tab: BrowserTab) -> Bool {
 pub fn complaints(tab: BrowserTab) -> List<Text> {
   tab.texts(css("#notices, [role=alert]")).filter(it => not it.is_empty()) + tab.browser_messages()
 }
+
+// Times Haiku for 4 minutes and cuts it short, and then finishes Chess in 7 and Haiku in 11.
+pub fn time_a_round(tab: BrowserTab) {
+  tab.click("Start Haiku")
+  expect read_steps(tab) == "Count the syllables. / A pencil"
+  wait(3m + 20s)
+  tab.click("Cut short")
+  expect tab.address() == "/" and tab.count(css(".timer")) == 0
+  time(tab, "Chess", 6m + 30s)
+  time(tab, "Haiku", 10m + 10s)
+}
