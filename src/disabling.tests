@@ -135,6 +135,22 @@ test "enabling an invitee mails them a new link, from whoever did it" with scena
   })
 }
 
+test "an enabled invitee is withdrawn with whoever enabled them, and not with their first sender"
+    with scenarios, test_tabs {
+  play(() => {
+    Team { lee, kim, ada, .. } = team()
+    _ = invite(lee, "cy")
+    disable(lee, "cy")
+    since = checkpoint()
+    enable(kim, "cy")
+    link = mailed_code("cy", since)
+    disable(ada, "lee")
+    expect labels(ada.open_tab("/people"), "cy") == ["Invited by kim"]
+    disable(ada, "kim")
+    expect ada.send(Server.people.list()).all(it => it.name != "cy") and not joins("cy", link)
+  })
+}
+
 test "at the limit, only one's own invitee can be enabled" with scenarios, test_tabs {
   set_time_limit(3m)
   play(() => {

@@ -1,7 +1,7 @@
 // Scenes of a sender who has as many invitations waiting as they may.
 import tasks
 import test_tabs
-import server/scenarios { checkpoint, wait }
+import server/scenarios { checkpoint, move_clock, wait }
 import ./helpers/accounts {
   at_limit, disable, gets_no_mail, id_of, invite, invite_guests, invited, invitees, joins,
 }
@@ -37,6 +37,21 @@ test "a sender may have 200 invitations waiting, and no more" with scenarios, te
     expect invite(lee, "fay") fails e and e.message == at_limit
     disable(ada, "lee")
     expect invitees(ada) == ["dee"] and joins("dee", dees_link)
+  })
+}
+
+test "an invitation whose link has expired still counts, and can be sent again"
+    with scenarios, test_tabs {
+  set_time_limit(3m)
+  play(() => {
+    (lee, _) = invited("lee", :lead)
+    link = invite(lee, "cy")
+    invite_guests(lee, 199)
+    move_clock(8 * 24h)
+    expect not joins("cy", link) and labels(lee.open_tab("/people"), "cy") == ["Invited by lee"]
+    expect invite(lee, "eve") fails e and e.message == at_limit
+    expect joins("cy", invite(lee, "cy"))
+    expect joins("eve", invite(lee, "eve"))
   })
 }
 

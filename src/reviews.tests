@@ -170,6 +170,19 @@ test "a repeated answer is accepted, and undoes no edit or deletion" with scenar
   })
 }
 
+test "a session that either call has saved is a repeat to the other" with scenarios {
+  play(() => {
+    (lead, lead_id) = invited("lee", :lead)
+    id = add_activity(lead, "Origami")
+    _ = lead.send(Server.reviews.add(id, good(5), 7))
+    expect lead.send(Server.reviews.add_timed(lead_id, id, bad(9), 7)) == :saved
+    expect lead.send(Server.reviews.add_timed(lead_id, id, good(6), 8)) == :saved
+    expect lead.send(Server.reviews.add(id, bad(9), 8)) fails e
+      and e.message == "You've already reviewed this session. It's under My reviews."
+    expect own_sessions(lead) == [good(6), good(5)]
+  })
+}
+
 test "of different answers to one session at once, one is saved and none is refused"
     with scenarios {
   play(() => {

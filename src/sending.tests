@@ -175,6 +175,23 @@ test "a session says that its activity was deleted before it's answered" with sc
   })
 }
 
+test "a session follows its activity's new title, and not a new activity with its old one"
+    with scenarios, test_tabs {
+  play(() => {
+    Team { ann, lee, .. } = team_with_activities()
+    tab = ann.open_tab("/")
+    for title in ["Haiku", "Chess"] { time(tab, title, 30s) }
+    tab.click("Start Haiku")
+    rename_activity(lee, activity_id(lee, "Haiku"), "Short poems")
+    delete_activity(lee, activity_id(lee, "Chess"))
+    _ = add_activity(lee, "Chess")
+    wait(1m)
+    expect tab.texts(css(".timer .title")) == ["Short poems"]
+    expect to_review(tab) == ["Short poems, 1 min, Finished", "Chess, 1 min, Finished, {deleted}"]
+    expect groups(tab) == "Short poems /  / Chess"
+  })
+}
+
 test "a tab that hasn't heard of a new activity doesn't call it deleted" with scenarios, test_tabs {
   play(() => {
     Team { ann, lee, .. } = team_with_activities()

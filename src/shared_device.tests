@@ -5,7 +5,7 @@ import server/scenarios { anonymous, checkpoint, move_clock, wait }
 import ./evidence
 import ./helpers/accounts { disable, enable, mailed_code, signed_in }
 import ./helpers/lessons { activity_id, add_activity, good, own_sessions }
-import ./helpers/rounds { answer, in_session, time, to_review }
+import ./helpers/rounds { answer, in_session, on_list, time, to_review }
 import ./helpers/screens { choose_new_password, follow_link, sign_in_by_form }
 import ./helpers/team { Team, team_with_activities }
 import ./main { play }
@@ -226,6 +226,37 @@ test "the list has a spare copy for just ten minutes after a sign-in" with scena
     if not is_left_open { tablet = open_tab("/") }
     expect not has_spare(tablet)
     expect_all_there(tablet)
+  })
+}
+
+test "a spare copy undoes no discard, no correction and no colleague's sign-in"
+    with scenarios, test_tabs {
+  play(() => {
+    Team { lee, .. } = team_with_activities()
+    var tablet = open_tab("/")
+    sign_in_by_form(tablet, "ann", "a-password")
+    for title in ["Haiku", "Chess"] { time(tablet, title, 30s) }
+    on_list(tablet, () => {
+      tablet.click("Discard Haiku")
+      tablet.click("Discard")
+      tablet.type("Minutes", "9")
+    })
+
+    expect has_spare(tablet)
+    tablet.close()
+    disable(lee, "ann")
+    enable(lee, "ann")
+    tablet = open_tab("/")
+    is_bo_first = each(false, true)
+    if is_bo_first {
+      sign_in_by_form(tablet, "bo", "a-password")
+      expect_none_there(tablet, "bo")
+      tablet.click("Your account")
+      tablet.click("Sign out")
+    }
+
+    sign_in_by_form(tablet, "ann", "a-password")
+    expect to_review(tablet) == if is_bo_first { [] } else { ["Chess, 9 min, Finished"] }
   })
 }
 

@@ -1,5 +1,5 @@
 // Scenes of how Find shows what has worked for the teacher who is looking.
-import test_tabs { BrowserTab, open_tab, role }
+import test_tabs { BrowserTab, css, open_tab, role }
 import server/scenarios { becomes_true, move_clock, wait }
 import ./finder
 import ./helpers/lessons { add_activity, bad, good, review }
@@ -127,6 +127,22 @@ test "a count leaves out sessions that took longer than the teacher has" with sc
     expect ranking(tab) == "Haiku (2 times) /  / "
     tab.click("5 minutes")
     expect ranking(tab) == " /  / Haiku"
+  })
+}
+
+test "more minutes change the groups, the shares and the counts together"
+    with scenarios, test_tabs {
+  play(() => {
+    Team { ann, lee, .. } = team()
+    review(ann, add_activity(lee, "Atlas"), [good(15)])
+    review(ann, add_activity(lee, "Chess"), [bad(5), good(20), good(20)])
+    review(ann, add_activity(lee, "Haiku"), [good(4), good(10), bad(8)])
+    tab = ann.open_tab("/")
+    expect ranking(tab) == "Haiku (2 times) / Chess / Atlas"
+    expect tab.texts(css(".score strong")) == ["66%", "0%"]
+    tab.click("20 minutes")
+    expect ranking(tab) == "Atlas (once), Chess (2 times), Haiku (2 times) /  / "
+    expect tab.texts(css(".score strong")) == ["100%", "66%", "66%"]
   })
 }
 
