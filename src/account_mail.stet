@@ -6,17 +6,12 @@ import server/members
 import server/password_reset
 import ./mail_settings { Mailer }
 
-// Keeps someone from waiting for a mail that can't come.
-pub fn check_can_send() {
-  if not can_send() { fail cannot_send() }
+// Returns none if it can. Otherwise this refusal keeps someone from waiting for a mail that can't
+// come.
+pub fn why_cannot_send() -> calls.CallError? {
+  _ = read_settings() catch _ { return calls.forbidden("This site can't send email yet.") }
+  none
 }
-
-pub fn can_send() -> Bool {
-  _ = read_settings() catch _ { return false }
-  true
-}
-
-pub fn cannot_send() -> calls.CallError { calls.forbidden("This site can't send email yet.") }
 
 fn read_settings() -> (Mailer, Href) { (mail_settings.mailer(), mail_settings.site_url()) }
 

@@ -11,6 +11,7 @@ import ./helpers/screens { choose, labels }
 import ./helpers/team { Team, team }
 import ./main { play }
 import ./people
+import ./reset
 
 const needs_admin = "An admin disabled this person, so it takes an admin to change that."
 
@@ -193,7 +194,10 @@ test "with no way to mail them an invitee stays disabled, and others can still b
     start(["MAIL_FROM="])
     for name in ["cy", "ann"] { disable(lee, name) }
     enable(lee, "ann")
-    expect enable(lee, "cy") fails e and e.message == "This site can't send email yet."
+    no_mail = "This site can't send email yet."
+    expect enable(lee, "cy") fails e and e.message == no_mail
+    expect invite(lee, "dee") fails e and e.message == no_mail
+    expect lee.send(Server.reset.send_link("ann@example.com")) fails e and e.message == no_mail
     expect lee.send(Server.people.list()).filter(it => it.is_disabled).map(it => it.name) == ["cy"]
   })
 }

@@ -23,9 +23,9 @@ import ./state { database }
 claim never uses private_rows.read_as except [access.written_at]
 
 // Any other way to change an account could leave its invitations, or overrule an admin.
-claim never uses members.disable except [people.disable_or_enable]
-claim never uses members.enable except [people.disable_or_enable]
-claim never uses members.set_role except [people.set_role, people.Invitation.save]
+claim never uses members.disable except [people.disable]
+claim never uses members.enable except [people.enable]
+claim never uses members.set_role except [people.set_role, people.Invitee.save]
 claim never uses members.withdraw_invitation except [people.withdraw]
 claim never uses password_reset.invite except [people.send_invitation]
 

@@ -4,7 +4,7 @@
 //
 // Nothing here sets a password or an address, since whoever can do that can sign in as anyone, and
 // read what's private to them. People choose their own passwords, by a link that's mailed to them.
-import calls
+import calls { CallError }
 import fields
 import server/backend { After, Staff, Tx }
 import server/members
@@ -16,7 +16,7 @@ import ./account { UserName }
 import ./account_mail
 import ./roles
 import ./roles { Role }
-import ./state { database, max_invitations, State }
+import ./state { database, max_invitations, Invitation, State }
 
 // If the role went to whoever joined first, a stranger could take over a new server. If no admin
 // can sign in, a new ADMIN_EMAIL adds another, who can then disable the old ones.
@@ -72,15 +72,15 @@ export query list(staff: Staff) -> List<Person> {
 
 // Adds a member, and mails them a link. Until they've used it, inviting them again sends a new one.
 // Checking the mail settings needs a port, which a transaction can't use. So this returns `After`,
-// and Invitation's `save` is the transaction.
-export mutation invite(_: Staff, name: UserName, email: Text, role: Role) -> After<Invitation, ()> {
-  account_mail.check_can_send()
-  After(Invitation { name, email, role })
+// and Invitee's `save` is the transaction.
+export mutation invite(_: Staff, name: UserName, email: Text, role: Role) -> After<Invitee, ()> {
+  if account_mail.why_cannot_send() is some(refusal) { fail refusal }
+  After(Invitee { name, email, role })
 }
 
-data Invitation { name: UserName, email: Text, role: Role }
+data Invitee { name: UserName, email: Text, role: Role }
 
-Invitation is backend.Change {
+Invitee is backend.Change {
   fn save(self, staff: Staff, edit db: State, edit tx: Tx) {
     access.check_not_overruling(db, staff, tx.members.by_name(@email))
     if @role is not :teacher { roles.check_at_least(staff.role, :admin) }
@@ -100,7 +100,7 @@ fn send_invitation(staff: Staff, edit db: State, edit tx: Tx, email: Str) -> Tex
     )
   }
 
-  db.invitations.put(id, state.Invitation { sender_id: tx.user_id })
+  db.invitations.put(id, Invitation { sender_id: tx.user_id })
   id
 }
 
@@ -172,41 +172,67 @@ export mutation set_role(
   if is_lower { withdraw_all_from(staff, edit db, edit tx, id, ask_first) }
 }
 
-// For someone who has left. They're signed out and can't sign in, and their rows stay. This returns
-// `After` as `invite` does, since enabling someone who hasn't accepted sends them a new invitation.
+// This returns `After` as `invite` does, since enabling may send an invitation.
 export mutation set_disabled(
   _: Staff,
   id: Text,
   is_disabled: Bool,
   ask_first: Bool = false,
-) -> After<Disabling, ()> {
-  After(Disabling { id, is_disabled, ask_first, can_mail: account_mail.can_send() })
+) -> After<StatusChange, ()> {
+  claim succeeds and (result.value is :disable(_, _)) == is_disabled
+
+  After(
+    if is_disabled { :disable(id, ask_first) } else { :enable(id, account_mail.why_cannot_send()) }
+  )
 }
 
-data Disabling { id: Text, is_disabled: Bool, ask_first: Bool, can_mail: Bool }
+type StatusChange = disable(id: Text, ask_first: Bool) | enable(id: Text, mail_refusal: CallError?)
 
-Disabling is backend.Change {
+StatusChange is backend.Change {
   fn save(self, staff: Staff, edit db: State, edit tx: Tx) {
-    disable_or_enable(staff, edit db, edit tx, @id, @is_disabled, @ask_first, @can_mail)
+    claim if succeeds {
+      match self {
+        :disable(target, _) => disable(id: target) returned _ and enable never called
+        :enable(target, _) => enable(id: target) returned _ and disable never called
+      }
+    }
+
+    match self {
+      :disable(id, ask_first) => disable(staff, edit db, edit tx, id, ask_first)
+      :enable(id, mail_refusal) => enable(staff, edit db, edit tx, id, mail_refusal)
+    }
   }
 }
 
-fn disable_or_enable(
-  staff: Staff,
-  edit db: State,
-  edit tx: Tx,
-  id: Str,
-  is_disabled: Bool,
-  ask_first: Bool,
-  can_mail: Bool,
-) {
-  claim if succeeds and is_disabled { lost_invitations(old db, db, id) }
-  claim if not is_disabled {
-    identical(db.names, old db.names) and identical(db.reviews, old db.reviews)
+// For someone who has left. They're signed out and can't sign in, and their rows stay.
+fn disable(staff: Staff, edit db: State, edit tx: Tx, id: Str, ask_first: Bool) {
+  claim if succeeds { lost_invitations(old db, db, id) }
+
+  // A lead teacher can't repeat an admin's disabling, and an admin's never passes for theirs.
+  claim if succeeds {
+    not access.overrules_admin(staff, old db, (old tx).members.get(id))
   }
 
-  // Enabling invites someone again just if their disabling ended an invitation's link.
-  claim if succeeds and not is_disabled and (old tx).members.get(id) is some(member) {
+  claim if succeeds {
+    (db.disabled_by_lead.row(id) is not none) == (staff.role < Role.admin.rank())
+  }
+
+  access.check_not_overruling(db, staff, tx.members.get(id))
+  members.disable(edit tx, id, members.as_staff(staff), database)
+  withdraw_all_from(staff, edit db, edit tx, id, ask_first)
+  if access.is_admin(staff) {
+    db.disabled_by_lead.remove(id)
+  } else {
+    db.disabled_by_lead.put(id, ())
+  }
+}
+
+// Disabling ended an invitee's link, so they're sent another, or else they stay disabled.
+fn enable(staff: Staff, edit db: State, edit tx: Tx, id: Str, mail_refusal: CallError?) {
+  claim identical(db.names, old db.names) and identical(db.reviews, old db.reviews)
+
+  // Nobody else is invited.
+  claim if succeeds and (old tx).members.get(id) is some(member) {
     if member.invited and member.disabled {
       password_reset.invite(name: member.name) returned _
     } else {
@@ -214,33 +240,22 @@ fn disable_or_enable(
     }
   }
 
-  // A lead teacher can't touch an admin's disabling, and an admin's never passes for theirs.
+  // A lead teacher can't undo an admin's disabling.
   claim if succeeds {
     not access.overrules_admin(staff, old db, (old tx).members.get(id))
   }
 
-  claim if succeeds {
-    (db.disabled_by_lead.row(id) is not none) == (is_disabled and staff.role < Role.admin.rank())
+  claim if succeeds { db.disabled_by_lead.row(id) is none }
+
+  before = tx.members.get(id)
+  access.check_not_overruling(db, staff, before)
+  members.enable(edit tx, id, members.as_staff(staff), database)
+  if before is some(member) and member.invited and member.disabled {
+    if mail_refusal is some(refusal) { fail refusal }
+    _ = send_invitation(staff, edit db, edit tx, member.name)
   }
 
-  access.check_not_overruling(db, staff, tx.members.get(id))
-  if is_disabled {
-    members.disable(edit tx, id, members.as_staff(staff), database)
-    withdraw_all_from(staff, edit db, edit tx, id, ask_first)
-  } else {
-    before = tx.members.get(id)
-    members.enable(edit tx, id, members.as_staff(staff), database)
-    if before is some(member) and member.invited and member.disabled {
-      if not can_mail { fail account_mail.cannot_send() }
-      _ = send_invitation(staff, edit db, edit tx, member.name)
-    }
-  }
-
-  if is_disabled and not access.is_admin(staff) {
-    db.disabled_by_lead.put(id, ())
-  } else {
-    db.disabled_by_lead.remove(id)
-  }
+  db.disabled_by_lead.remove(id)
 }
 
 // ## What the claims mean

@@ -6,7 +6,7 @@ import ./state { database }
 
 // This succeeds whether or not the address has an account, so it can't be used to look for members.
 export mutation send_link(edit session: Session, email: Text) by anyone {
-  account_mail.check_can_send()
+  if account_mail.why_cannot_send() is some(refusal) { fail refusal }
   backend_password_reset.request(session, email, database)
 }
 
