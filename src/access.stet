@@ -32,40 +32,30 @@ fn find_activity(db: State, id: Str) -> Activity {
 
 // ## Reviews
 
-// Every teacher may read how each session went.
-pub fn sessions(db: State, _user: User, activity_id: Str) -> List<Session> {
-  claim result == saved_sessions(db, activity_id)
+// One activity's reviews. Every teacher may read how each session went and whose it was, and the
+// methods give out nothing else.
+pub type Reviews { rows: List<(Text, Review)> }
 
-  reviews_of(db, activity_id).map(it => it.1.session)
+pub fn reviews_of(db: State, user: User, activity_id: Str) -> Reviews {
+  claim result.rows == saved_reviews(db, activity_id)
+  claim result.sessions() == saved_sessions(db, activity_id)
+  claim result.own_sessions(user) == saved_sessions_by(db, user.id, activity_id)
+
+  rows = db.reviews.all_with_key(it => it.activity, activity_id).to_list()
+  proof same_members_sorted(rows, saved_reviews(db, activity_id), (a, b) => a.0 < b.0)
+  Reviews { rows }
 }
 
-// The same, and then those of them that the user reviewed.
-pub fn all_and_own_sessions(
-  db: State,
-  user: User,
-  activity_id: Str,
-) -> (List<Session>, List<Session>) {
-  claim result.0 == saved_sessions(db, activity_id)
-  claim result.1 == saved_sessions_by(db, user.id, activity_id)
+pub fn Reviews.sessions(self) -> List<Session> { @rows.map(it => it.1.session) }
 
-  found = reviews_of(db, activity_id)
-  (
-    found.map(it => it.1.session),
-    found.filter(it => it.1.author_id == user.id).map(it => it.1.session),
-  )
+pub fn Reviews.own_sessions(self, user: User) -> List<Session> {
+  @rows.filter(it => it.1.author_id == user.id).map(it => it.1.session)
 }
 
-// Every session, each with its author's id.
-pub fn authored_sessions(db: State, _user: User, activity_id: Str) -> List<(Text, Session)> {
-  reviews_of(db, activity_id).map(((_, review)) => (review.author_id, review.session))
-}
+pub data Authored { author_id: Text, session: Session }
 
-fn reviews_of(db: State, activity_id: Str) -> List<(Text, Review)> {
-  claim result == saved_reviews(db, activity_id)
-
-  found = db.reviews.all_with_key(it => it.activity, activity_id).to_list()
-  proof same_members_sorted(found, saved_reviews(db, activity_id), (a, b) => a.0 < b.0)
-  found
+pub fn Reviews.authored(self) -> List<Authored> {
+  @rows.map(it => Authored { author_id: it.1.author_id, session: it.1.session })
 }
 
 // They come with their ids, oldest first. An id shows when it was made, so it goes to nobody else.

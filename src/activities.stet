@@ -30,7 +30,7 @@ pub Listed is fields.Fields
 export query list(user: User, db: State) -> List<Listed> {
   access.activities(db, user).map(((id, saved)) => {
     Details { title, subject, ages, .. } = saved.details
-    record = Record.of(access.sessions(db, user, id))
+    record = Record.of(access.reviews_of(db, user, id).sessions())
     Listed { id, title, subject, ages, is_retired: saved.is_retired, record }
   })
 }

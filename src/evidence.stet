@@ -44,7 +44,7 @@ export query summary(user: User, db: State, activity_id: Text, available: Minute
 
   claim succeeds and result.record == expected_record(saved)
 
-  sessions = access.sessions(db, user, activity_id)
+  sessions = access.reviews_of(db, user, activity_id).sessions()
   Summary {
     record: Record.of(sessions),
     bands: band_limits.map(((shortest, longest)) => {
@@ -83,12 +83,12 @@ fn shared_reviews(user: User, db: State, activity_id: Str) -> List<SharedReview>
       .map(it => (db.names.row(it.1.author_id) else "", it.1.session)),
   )
 
-  authored = access.authored_sessions(db, user, activity_id)
+  authored = access.reviews_of(db, user, activity_id).authored()
   var named = List<(Text, Session)>()
-  for done, (author_id, session) in authored {
-    invariant named == authored[..done].map(it => (db.names.row(it.0) else "", it.1))
+  for done, review in authored {
+    invariant named == authored[..done].map(it => (db.names.row(it.author_id) else "", it.session))
 
-    named.push((account.name_of(db, author_id), session))
+    named.push((account.name_of(db, review.author_id), review.session))
   }
 
   named.sort_by(((name, it)) => (it.minutes, Int(it.verdict), Int(it.ending), name[..]))

@@ -95,10 +95,11 @@ fn fetch(user: User, db: State) -> (List<History>, Map<Text, Listing>) {
     }
 
     if activity.is_retired { continue }
-    (sessions, own_sessions) = access.all_and_own_sessions(db, user, id)
+    reviews = access.reviews_of(db, user, id)
+    sessions = reviews.sessions()
     shortest_session = sessions.map(it => it.minutes).min()
     listings[id] = Listing { details: activity.details, shortest_session }
-    histories.push(History { id, sessions, own_sessions })
+    histories.push(History { id, sessions, own_sessions: reviews.own_sessions(user) })
   }
 
   prove every id: Text {

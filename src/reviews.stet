@@ -26,12 +26,15 @@ export query mine(user: User, db: State, query: Query) -> ServerPage<OwnReview> 
   }))
 }
 
-// A device may never hear that its review was saved, so its timer asks.
+// A device asks this only of a session that an earlier release stopped, since that release may have
+// saved its review and never had the reply.
 export query is_reviewed(user: User, db: State, timer_id: TimerId) -> Bool {
   access.has_reviewed(db, user, timer_id)
 }
 
-// A retired activity can be reviewed too, since the session may have begun before it was retired.
+// The ordinary form's call. A retired activity can be reviewed too, since the session may have
+// begun before it was retired. No screen sends `timer_id` now, but an earlier release's form did,
+// and that page may still be open.
 export mutation add(
   user: User,
   edit db: State,
@@ -59,17 +62,7 @@ export mutation add(
     fail calls.invalid("You've already reviewed this session. It's under My reviews.")
   }
 
-  id = tx.new_id()
-  written_at = Private<Moment>(user.id, tx.now)
-  db.reviews.insert(id, state.Review {
-    author_id: user.id,
-    activity_id,
-    session,
-    written_at,
-    timer_id,
-  })
-
-  id
+  insert(user, edit db, edit tx, activity_id, session, timer_id)
 }
 
 // A device sends an answered session by itself, from any of its tabs, until it hears a reply.
@@ -113,8 +106,30 @@ export mutation add_timed(
   access.check_is_author(user, author_id)
   if access.has_reviewed(db, user, timer_id) { return :saved }
   if not access.has_activity(db, user, activity_id) { return :activity_deleted }
-  _ = add(user, edit db, edit tx, activity_id, session, timer_id)
+  _ = insert(user, edit db, edit tx, activity_id, session, timer_id)
   :saved
+}
+
+// Returns the new review's id.
+fn insert(
+  user: User,
+  edit db: State,
+  edit tx: Tx,
+  activity_id: Str,
+  session: Session,
+  timer_id: TimerId?,
+) -> Text {
+  id = tx.new_id()
+  written_at = Private<Moment>(user.id, tx.now)
+  db.reviews.insert(id, state.Review {
+    author_id: user.id,
+    activity_id,
+    session,
+    written_at,
+    timer_id,
+  })
+
+  id
 }
 
 export mutation update(user: User, edit db: State, id: Text, change: Edit<Session>) -> Session {
