@@ -112,116 +112,28 @@ pub State is saved_state.Stored {
   keeps_jobs = true
   staff_role = Role.lead.rank()  // The lowest rank for an export that takes `Staff`.
 
-  // This runs after every change, whichever mutation or job made it. If a rule is broken,
-  // nothing is saved. state.tests breaks each one on purpose.
+  // This runs after every change, whichever mutation or job made it. If a rule is broken, nothing
+  // is saved. state.tests breaks each one on purpose.
   fn rules(before: State, after: State, edit tx: saved_state.Tx) {
-    State { names, activities, reviews, deleted_timers, invitations, disabled_by_lead: _ } = after
+    // A new table won't compile until it's listed here. `disabled_by_lead` has no rule.
+    State {
+      names: _,
+      invitations: _,
+      activities: _,
+      reviews: _,
+      deleted_timers: _,
+      disabled_by_lead: _,
+    } = after
 
-    only_own_name = names.all_changes(before.names, (member_id, _, _) => member_id == tx.user_id)
-    kept_own_name = tx.keeps_rule(
-      "only a lead teacher can set someone else's name",
-      only_own_name or tx.role >= Role.lead.rank(),
-    )
-    proved require kept_own_name
+    name_rules(before, after, edit tx)
+    invitation_rules(before, after, edit tx)
+    activity_rules(before, after, edit tx)
+    review_rules(before, after, edit tx)
+    timed_session_rules(before, after, edit tx)
 
-    // The rule above would let a lead teacher swap two colleagues' names, and so their reviews. No
-    // proof knows that someone who is only invited has no reviews, so this is only checked.
-    keeps_authors_name = names.all_changes(before.names, (member_id, _, later) => {
-      reviews.count_by(it => it.author, member_id) == 0
-        or (member_id == tx.user_id and later is not none)
-    })
-
-    tx.guard_rule("only its author can change the name on a review", keeps_authors_name)
-
-    // Colleagues know who wrote a review only by its author's name.
-    are_names_apart = names.all_new_values(
-      before.names,
-      name => spelling.key(name),
-      key => names.count_by(it => it.name, key) == 1,
-    )
-
-    kept_names = tx.keeps_rule("nobody is given a colleague's name", are_names_apart)
-    proved require kept_names
-
-    is_sender =
-      invitations.all_new_values(before.invitations, it => it.sender_id, id => id == tx.user_id)
-    kept_senders = tx.keeps_rule("nobody can send an invitation as a colleague", is_sender)
-    proved require kept_senders
-
-    // An earlier release may have let a sender have more, so this isn't among the invariants.
-    is_within_limit = invitations.all_new_values(
-      before.invitations,
-      it => it.sender_id,
-      id => invitations.count_by(it => it.sender, id) <= max_invitations,
-    )
-
-    kept_limit = tx.keeps_rule("no invitation takes its sender past the limit", is_within_limit)
-    proved require kept_limit
-
-    is_list_untouched = activities.all_changes(before.activities, (_, _, _) => false)
-    kept_list = tx.keeps_rule(
-      "only a lead teacher can change the list of activities",
-      is_list_untouched or tx.role >= Role.lead.rank(),
-    )
-    proved require kept_list
-
-    are_titles_apart = activities.all_new_values(
-      before.activities,
-      it => spelling.key(it.details.title),
-      key => activities.count_by(it => it.title, key) == 1,
-    )
-
-    kept_titles = tx.keeps_rule("no activity is given another's title", are_titles_apart)
-    proved require kept_titles
-
-    only_own_reviews = reviews.all_old_rows(before.reviews, it => it.author_id == tx.user_id)
-    kept_reviews = tx.keeps_rule("only its author can edit or delete a review", only_own_reviews)
-    proved require kept_reviews
-
-    is_author = reviews.all_new_values(before.reviews, it => it.author_id, id => id == tx.user_id)
-    kept_authors = tx.keeps_rule("nobody can write a review from a colleague's account", is_author)
-    proved require kept_authors
-
-    stays_with_activity = reviews.all_changes(before.reviews, (_, earlier, later) => {
-      earlier is none or later is none or earlier?.activity_id == later?.activity_id
-    })
-
-    kept_activity = tx.keeps_rule("a review stays with its activity", stays_with_activity)
-    proved require kept_activity
-
-    keeps_time = reviews.all_changes(before.reviews, (_, earlier, later) => {
-      first_saved = earlier?.written_at else Private<Moment>(tx.user_id, tx.now)
-      later is none or later?.written_at == first_saved
-    })
-
-    kept_time = tx.keeps_rule("a review has the time that it was first saved", keeps_time)
-    proved require kept_time
-
-    is_reviewed_once = reviews.all_new_values(
-      before.reviews,
-      it => (it.author_id, it.timer_id),
-      ((author_id, timer_id)) => {
-        id = timer_id else return true
-        reviews.count_by(it => it.timer, (author_id, id)) == 1
-          and not deleted_timers.has((author_id, id))
-      },
-    )
-
-    kept_once = tx.keeps_rule("a timed session has only one review", is_reviewed_once)
-    proved require kept_once
-
-    // Otherwise the rule above would let it be saved a second time.
-    remembers_timer = reviews.all_changes(before.reviews, (_, earlier, later) => {
-      saved = earlier else return true
-      id = saved.timer_id else return true
-      later?.timer_id == id or deleted_timers.has((saved.author_id, id))
-    })
-
-    kept_timers = tx.keeps_rule(
-      "a timed session that was saved is never forgotten",
-      remembers_timer and deleted_timers.all_old_rows(before.deleted_timers, _ => false),
-    )
-    proved require kept_timers
+    // A function passes its helpers' `proved require` lines on to its callers only if it has one of
+    // its own. So this is what has each mutation and job prove the rules above.
+    proved require true
   }
 
   // These run after every change too, and a new release tests them on the rows that it starts with.
@@ -241,4 +153,132 @@ pub State is saved_state.Stored {
       checks.keeps_rule("an activity that has reviews isn't deleted", leaves_no_reviews)
     proved require kept_reviewed
   }
+}
+
+// ## The rules for each table
+
+fn name_rules(before: State, after: State, edit tx: saved_state.Tx) {
+  State { names, reviews, .. } = after
+
+  only_own_name = names.all_changes(before.names, (member_id, _, _) => member_id == tx.user_id)
+  kept_own_name = tx.keeps_rule(
+    "only a lead teacher can set someone else's name",
+    only_own_name or tx.role >= Role.lead.rank(),
+  )
+  proved require kept_own_name
+
+  // The rule above would let a lead teacher swap two colleagues' names, and so their reviews. No
+  // proof knows that someone who is only invited has no reviews, so this is only checked.
+  keeps_authors_name = names.all_changes(before.names, (member_id, _, later) => {
+    reviews.count_by(it => it.author, member_id) == 0
+      or (member_id == tx.user_id and later is not none)
+  })
+
+  tx.guard_rule("only its author can change the name on a review", keeps_authors_name)
+
+  // Colleagues know who wrote a review only by its author's name.
+  are_names_apart = names.all_new_values(
+    before.names,
+    name => spelling.key(name),
+    key => names.count_by(it => it.name, key) == 1,
+  )
+
+  kept_names = tx.keeps_rule("nobody is given a colleague's name", are_names_apart)
+  proved require kept_names
+}
+
+fn invitation_rules(before: State, after: State, edit tx: saved_state.Tx) {
+  State { invitations, .. } = after
+
+  is_sender =
+    invitations.all_new_values(before.invitations, it => it.sender_id, id => id == tx.user_id)
+  kept_senders = tx.keeps_rule("nobody can send an invitation as a colleague", is_sender)
+  proved require kept_senders
+
+  // An earlier release may have let a sender have more, so this isn't among the invariants.
+  is_within_limit = invitations.all_new_values(
+    before.invitations,
+    it => it.sender_id,
+    id => invitations.count_by(it => it.sender, id) <= max_invitations,
+  )
+
+  kept_limit = tx.keeps_rule("no invitation takes its sender past the limit", is_within_limit)
+  proved require kept_limit
+}
+
+fn activity_rules(before: State, after: State, edit tx: saved_state.Tx) {
+  State { activities, .. } = after
+
+  is_list_untouched = activities.all_changes(before.activities, (_, _, _) => false)
+  kept_list = tx.keeps_rule(
+    "only a lead teacher can change the list of activities",
+    is_list_untouched or tx.role >= Role.lead.rank(),
+  )
+  proved require kept_list
+
+  are_titles_apart = activities.all_new_values(
+    before.activities,
+    it => spelling.key(it.details.title),
+    key => activities.count_by(it => it.title, key) == 1,
+  )
+
+  kept_titles = tx.keeps_rule("no activity is given another's title", are_titles_apart)
+  proved require kept_titles
+}
+
+fn review_rules(before: State, after: State, edit tx: saved_state.Tx) {
+  State { reviews, .. } = after
+
+  only_own_reviews = reviews.all_old_rows(before.reviews, it => it.author_id == tx.user_id)
+  kept_reviews = tx.keeps_rule("only its author can edit or delete a review", only_own_reviews)
+  proved require kept_reviews
+
+  is_author = reviews.all_new_values(before.reviews, it => it.author_id, id => id == tx.user_id)
+  kept_authors = tx.keeps_rule("nobody can write a review from a colleague's account", is_author)
+  proved require kept_authors
+
+  stays_with_activity = reviews.all_changes(before.reviews, (_, earlier, later) => {
+    earlier is none or later is none or earlier?.activity_id == later?.activity_id
+  })
+
+  kept_activity = tx.keeps_rule("a review stays with its activity", stays_with_activity)
+  proved require kept_activity
+
+  keeps_time = reviews.all_changes(before.reviews, (_, earlier, later) => {
+    first_saved = earlier?.written_at else Private<Moment>(tx.user_id, tx.now)
+    later is none or later?.written_at == first_saved
+  })
+
+  kept_time = tx.keeps_rule("a review has the time that it was first saved", keeps_time)
+  proved require kept_time
+}
+
+fn timed_session_rules(before: State, after: State, edit tx: saved_state.Tx) {
+  State { reviews, deleted_timers, .. } = after
+
+  is_reviewed_once = reviews.all_new_values(
+    before.reviews,
+    it => (it.author_id, it.timer_id),
+    ((author_id, timer_id)) => {
+      id = timer_id else return true
+      reviews.count_by(it => it.timer, (author_id, id)) == 1
+        and not deleted_timers.has((author_id, id))
+    },
+  )
+
+  kept_once = tx.keeps_rule("a timed session has only one review", is_reviewed_once)
+  proved require kept_once
+
+  // Otherwise the rule above would let it be saved a second time.
+  remembers_timer = reviews.all_changes(before.reviews, (_, earlier, later) => {
+    saved = earlier else return true
+    id = saved.timer_id else return true
+    later?.timer_id == id or deleted_timers.has((saved.author_id, id))
+  })
+
+  kept_timers = tx.keeps_rule(
+    "a timed session that was saved is never forgotten",
+    remembers_timer and deleted_timers.all_old_rows(before.deleted_timers, _ => false),
+  )
+  proved require kept_timers
 }
