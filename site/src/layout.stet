@@ -10,6 +10,7 @@ import ./sign_in { SignInAgain }
 import ./spare
 import ./timer { TimerBar }
 import ./to_review { ToReviewButton, ToReviewSheet }
+import ./turn
 import ./waiting { CheckUnanswered }
 
 // Goes around every screen.
@@ -40,7 +41,13 @@ pub view Shell(children: view()) in Layout {
   // Shows what colleagues have done meanwhile.
   task live { await Server.follow_changes() }
 
-  task begin_turn { await spare.begin_turn(@my_id) }
+  // The list loads first, since it's erased if it finds that the last turn is over.
+  task begin_turn {
+    teacher_id = copy @my_id
+    await until not waiting.is_loading
+    await turn.begin(teacher_id)
+    spare.recover()
+  }
 
   <div class="shell">
     <header>

@@ -7,7 +7,7 @@ import tab
 import ../../share/session { Delivery, Ending, Minutes, Session, TimerId, Verdict }
 import ../../src/activities { Activity }
 import ../../src/reviews
-import ./spare
+import ./turn
 
 // It says whose it is, since a colleague may have signed in here by the time that it's sent.
 pub data Answer { author_id: Text, session: Session }
@@ -41,7 +41,7 @@ pub var is_loading = true
 // makes sure. It goes by what the colleague's page wrote, and never by what a crash may have taken.
 task load {
   await until not @records.is_loading
-  if await spare.is_turn_over() {
+  if await turn.is_over() {
     for key in @records.all.keys() { @records.remove(key) }
     await until @records.is_saved
   }
