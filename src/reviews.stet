@@ -66,7 +66,7 @@ export mutation add(
 }
 
 // A device sends an answered session by itself, from any of its tabs, until it hears a reply.
-// site/src/waiting.stet names these parameters too.
+// site/src/sending.stet names these parameters too.
 export mutation add_timed(
   user: User,
   edit db: State,

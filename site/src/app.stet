@@ -12,6 +12,7 @@ import ./my_reviews_screen
 import ./new_review_screen
 import ./people_screen
 import ./reset_screens
+import ./sending
 import ./sign_in { SignInForm }
 import ./sign_out
 import ./waiting
@@ -26,7 +27,7 @@ claim before waiting.discard(_) { dialog.confirm returned true }
 
 // Otherwise its answer is forgotten only when the server says that this very session is saved.
 claim before waiting.forget(id) {
-  waiting.Reviews.add_timed(timer_id: id) returned :saved or dialog.confirm returned true
+  sending.Reviews.add_timed(timer_id: id) returned :saved or dialog.confirm returned true
 }
 
 // The network may go at any moment, so no screen's code can be left for a later download.

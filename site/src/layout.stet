@@ -6,12 +6,13 @@ import widgets/dialog
 import widgets/toasts
 import ../../src/account
 import ../../src/activities
+import ./orphans { FindOrphans }
 import ./sign_in { SignInAgain }
 import ./spare
 import ./timer { TimerBar }
 import ./to_review { ToReviewButton, ToReviewSheet }
 import ./turn
-import ./waiting { CheckUnanswered }
+import ./waiting { CheckCarriedOver }
 
 // Goes around every screen.
 pub view Layout(children: view()) {
@@ -80,7 +81,8 @@ pub view Shell(children: view()) in Layout {
       children()
     </main>
   </div>
-  <CheckUnanswered activities={@known}/>
+  <FindOrphans sessions={waiting.sessions} activities={@known}/>
+  <CheckCarriedOver/>
   <ToReviewSheet author_id={@my_id} activities={@known}/>
   <toasts.ToastList/>
 }

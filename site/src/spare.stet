@@ -5,8 +5,9 @@
 // not the area `:unsent`.
 import json { Json }
 import storage
+import ./timed_session { Timed }
 import ./turn { Turn }
-import ./waiting { Timed }
+import ./waiting
 
 // Chromium takes 30 seconds to write a cookie. A copy is kept for no longer than this, since a
 // colleague's sign-in can't reach it.

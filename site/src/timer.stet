@@ -8,7 +8,8 @@ import ../../share/activity { Details }
 import ../../share/session { Ending, Minutes, TimerId, minutes_for, timer_id_count }
 import ../../src/activities { Activity }
 import ./instructions { Instructions }
-import ./waiting { Timed }
+import ./timed_session { Timed }
+import ./waiting
 
 // `minutes` is none if the timer was left running for longer than a session can be. `id` and `at`
 // may be none if an earlier release stopped it.

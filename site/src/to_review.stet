@@ -5,8 +5,10 @@ import notices { Notices }
 import widgets/dialog
 import ../../share/session { Ending, Minutes, Verdict, max_minutes, read_minutes }
 import ../../src/activities { Activity }
+import ./orphans
 import ./tags { VerdictBadge }
-import ./waiting { Timed }
+import ./timed_session { Timed }
+import ./waiting
 
 var is_open = false
 
@@ -52,7 +54,7 @@ pub view ToReviewSheet(author_id: Str, activities: [Activity]) {
 }
 
 view Row(timed: Timed, title: Str, on.answer: Verdict) {
-  live is_orphan = waiting.orphans.has(timed.id)
+  live is_orphan = orphans.has(timed.id)
 
   action discard() {
     skip if running

@@ -1,32 +1,11 @@
 // The timed sessions that wait on this device to be answered and saved. Stet keeps each account's
 // records apart, and erases them at a sign-out or when a colleague signs in.
-import json { Json }
-import page
 import storage
-import tab
-import ../../share/session { Delivery, Ending, Minutes, Session, TimerId, Verdict }
-import ../../src/activities { Activity }
+import ../../share/session { Ending, Minutes, Session, TimerId, Verdict }
 import ../../src/reviews
+import ./orphans
+import ./timed_session { Answer, Timed }
 import ./turn
-
-// It says whose it is, since a colleague may have signed in here by the time that it's sent.
-pub data Answer { author_id: Text, session: Session }
-
-// `minutes` is none while the teacher has still to give them. `is_carried_over` says that an
-// earlier release stopped it, and then `stopped_at` is worked out from its minutes, if it had any.
-pub data Timed {
-  key id: TimerId,
-  activity_id: Text,
-  title: Text,
-  started_at: Moment,
-  stopped_at: Moment?,
-  minutes: Minutes?,
-  ending: Ending,
-  is_carried_over: Bool,
-  answer: Answer? = none,
-}
-
-Timed is Json
 
 // An answer has a key of its own, so that a tab which hasn't heard of it yet can't undo it by
 // correcting or discarding the session.
@@ -70,9 +49,6 @@ fn is_superseded(timed: Timed) -> Bool {
   timed.answer is none and @records.all.has(answered_key(timed.id))
 }
 
-// The sessions whose activities the server has said are deleted. Each tab finds out for itself.
-pub var orphans = Set<TimerId>()
-
 pub fn is_on_disk(id: TimerId) -> Bool { @records.is_saved and has(id) }
 
 fn has(id: TimerId) -> Bool { @sessions.any(it => it.id == id) }
@@ -96,7 +72,7 @@ pub fn set_ending(id: TimerId, ending: Ending) {
 
 // This leaves an answer that another tab has just given, unless it can never be saved.
 pub fn discard(id: TimerId) {
-  if @orphans.has(id) { forget(id) } else { @records.remove(unanswered_key(id)) }
+  if orphans.has(id) { forget(id) } else { @records.remove(unanswered_key(id)) }
 }
 
 pub fn answer(id: TimerId, author_id: Str, verdict: Verdict) {
@@ -111,69 +87,10 @@ pub fn forget(id: TimerId) {
   @records.remove(unanswered_key(id))
 }
 
-// ## Sending
-
-// This is `reviews.add_timed`. If it were called through `Server`, a lost reply or a closed tab
-// would have the page warn that a change wasn't saved, though the answer is safe on the device.
-pub port Reviews at "/_calls/reviews" {
-  add_timed(
-    header idempotency_key: Str,
-    author_id: Str,
-    activity_id: Str,
-    session: Session,
-    timer_id: TimerId,
-  ) within 20s -> Delivery at "POST /add_timed"
-}
-
-live oldest_unsent = @sessions.first_where(it => it.answer is not none and not @orphans.has(it.id))
-
-// Any tab may send an answer, any number of times, since the server saves only the first.
-task send_oldest {
-  run while @oldest_unsent is some(timed)
-    and timed.answer is some(given)
-    and not Server.session_ended
-  restart on tab.online
-
-  loop {
-    key = page.uuid()  // Each try is a new call. It's the timer's id that makes it a repeat.
-    delivery = await Reviews.add_timed(
-      key, given.author_id, timed.activity_id, given.session, timed.id,
-    ) catch _ {
-      await sleep(5s)
-      continue
-    }
-
-    match delivery {
-      :saved => forget(timed.id)
-      :activity_deleted => { @orphans.add(timed.id) }
-    }
-
-    return
-  }
-}
-
-// ## Asking about sessions that haven't been answered
-
 // This draws nothing. It asks about no other session, or the server could tell when each stopped.
-pub view CheckUnanswered(activities: [Activity]) {
-  live known_ids = Set.of(activities.map(it => it.id))
-
-  for timed in @sessions if timed.answer is none {
-    if not @known_ids.has(timed.activity_id) and not @orphans.has(timed.id) {
-      <MarkIfDeleted id={timed.id} activity_id={timed.activity_id}/>
-    }
-    if timed.is_carried_over { <RemoveIfReviewed id={timed.id}/> }
-  }
-}
-
-// An activity that this tab doesn't know may only be new, so it takes the server's word.
-view MarkIfDeleted(id: TimerId, activity_id: Str) {
-  live activity = Server.activities.one(activity_id)
-
-  task mark {
-    run while @activity.failure?.kind == :not_found
-
-    @orphans.add(id)
+pub view CheckCarriedOver() {
+  for timed in @sessions if timed.answer is none and timed.is_carried_over {
+    <RemoveIfReviewed id={timed.id}/>
   }
 }
 
