@@ -2,24 +2,33 @@
 import test_tabs { BrowserTab, css }
 import server/scenarios { TestClient, wait }
 import ./helpers/lessons { activity_id, bad, good, own_sessions }
-import ./helpers/rounds { answer, on_list, read_steps, to_review }
+import ./helpers/rounds { answer, complaints, on_list, read_steps, to_review }
 import ./helpers/team { Team, team_with_activities }
 import ./main { play }
 import ./reviews
 
-// Returns a tab that has just been opened where that release left a timer of Haiku, from 8:50.
-fn with_old_timer(teacher: TestClient, stopped: Str) -> BrowserTab {
-  (tab, haiku_id) = (teacher.open_tab("/"), activity_id(teacher, "Haiku"))
-  start = `{"activity_id":"` + haiku_id + `","title":"Haiku","started_at":"2027-03-01T08:50:00Z"`
-  tab.store(:local, "timer", start + `,"stopped":` + stopped + "}", is_heard: false)
+// A timer of Haiku from 8:50, with these fields too.
+fn old_timer(teacher: TestClient, fields: Str) -> Text {
+  start = `{"activity_id":"` + activity_id(teacher, "Haiku") + `","title":"Haiku"`
+  start + `,"started_at":"2027-03-01T08:50:00Z",` + fields + "}"
+}
+
+// Returns a tab that has just been opened where that timer was left.
+fn with_old_timer(teacher: TestClient, fields: Str) -> BrowserTab {
+  tab = teacher.open_tab("/")
+  tab.store(:local, "timer", old_timer(teacher, fields), is_heard: false)
   tab.reload()
   tab
 }
 
+// How the release that brought in the list stopped one.
+const stopped_with_time =
+  `"stopped":{"minutes":4,"ending":"finished","id":7,"at":"2027-03-01T08:53:10Z"},"id":7`
+
 test "an old timer that's running goes on, and has its steps" with scenarios, test_tabs {
   play(() => {
     Team { ann, .. } = team_with_activities()
-    tab = with_old_timer(ann, "null")
+    tab = with_old_timer(ann, each(`"stopped":null`, `"id":7`))
     expect tab.texts(css("[role=timer]")) == ["10:00"]
     expect read_steps(tab) == "Count the syllables. / A pencil"
     tab.click("Finish")
@@ -32,7 +41,7 @@ test "an old timer that was stopped is on the list, once" with scenarios, test_t
   play(() => {
     Team { ann, .. } = team_with_activities()
     id = each(`,"id":7`, `,"id":null`, "")
-    tab = with_old_timer(ann, `{"minutes":4,"ending":"interrupted"` + id + "}")
+    tab = with_old_timer(ann, `"stopped":{"minutes":4,"ending":"interrupted"` + id + "}")
     for each_tab in [tab, ann.open_tab("/")] {
       each_tab.reload()
       expect to_review(each_tab) == ["Haiku, 4 min, Interrupted"]
@@ -48,7 +57,7 @@ test "an old timer that was stopped is on the list, once" with scenarios, test_t
 test "an old timer that ran too long says when it started" with scenarios, test_tabs {
   play(() => {
     Team { ann, .. } = team_with_activities()
-    tab = with_old_timer(ann, `{"minutes":null,"ending":"finished","id":7}`)
+    tab = with_old_timer(ann, `"stopped":{"minutes":null,"ending":"finished","id":7}`)
     expect to_review(tab) == ["Haiku,  min, Finished"]
     on_list(tab, () => { expect tab.is_visible("Started Mar 1, 2027, 8:50 AM") })
   })
@@ -59,9 +68,43 @@ test "an old timer whose review was saved doesn't ask again" with scenarios, tes
     Team { ann, .. } = team_with_activities()
     haiku_id = activity_id(ann, "Haiku")
     _ = ann.send(Server.reviews.add(haiku_id, bad(4), 7))
-    tab = with_old_timer(ann, `{"minutes":4,"ending":"finished","id":7}`)
+    tab = with_old_timer(ann, `"stopped":{"minutes":4,"ending":"finished","id":7}`)
     wait(1s)
     tab.reload()
     expect to_review(tab).is_empty() and own_sessions(ann) == [bad(4)]
+  })
+}
+
+test "an old timer that had its stopping time keeps that, and its id" with scenarios, test_tabs {
+  play(() => {
+    Team { ann, .. } = team_with_activities()
+    tab = with_old_timer(ann, stopped_with_time)
+    expect to_review(tab) == ["Haiku, 4 min, Finished"] and tab.count(css(".timer")) == 0
+    on_list(tab, () => { expect tab.is_visible("Stopped Mar 1, 2027, 8:53 AM") })
+    answer(tab, 1, "Worthwhile")
+    expect own_sessions(ann) == [good(4)] and ann.send(Server.reviews.is_reviewed(7))
+  })
+}
+
+test "a session that an old tab has just stopped isn't lost to the next Start"
+    with scenarios, test_tabs {
+  play(() => {
+    Team { ann, .. } = team_with_activities()
+    tab = ann.open_tab("/")
+    fields = each(stopped_with_time, `"stopped":{"minutes":4,"ending":"finished"}`)
+    tab.store(:local, "timer", old_timer(ann, fields), is_heard: each(true, false))
+    tab.click("Start Chess")
+    expect tab.texts(css(".timer .title")) == ["Chess"]
+    expect to_review(tab) == ["Haiku, 4 min, Finished"] and complaints(tab).is_empty()
+  })
+}
+
+test "a timer that an old tab has just started isn't replaced" with scenarios, test_tabs {
+  play(() => {
+    Team { ann, .. } = team_with_activities()
+    tab = ann.open_tab("/")
+    tab.store(:local, "timer", old_timer(ann, each(`"stopped":null`, `"id":7`)), is_heard: false)
+    tab.click("Start Chess")
+    expect tab.texts(css(".timer .title")) == ["Haiku"] and complaints(tab).is_empty()
   })
 }

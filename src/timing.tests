@@ -88,6 +88,22 @@ test "a teacher times a round, and answers its sessions in any order" with scena
   })
 }
 
+test "a device that's full says so, and still lists and sends a round" with scenarios, test_tabs {
+  play(() => {
+    Team { ann, .. } = team_with_activities()
+    tab = ann.open_tab("/")
+    tab.click("Start Chess")
+    wait(30s)
+    tab.set_storage_full(true)
+    tab.click("Finish")
+    expect tab.has_text(css("#notices"), "Your changes couldn't be saved on this device.")
+    time(tab, "Haiku", 90s)
+    expect to_review(tab) == ["Chess, 1 min, Finished", "Haiku, 2 min, Finished"]
+    for _ in 0..2 { answer(tab, 1, "Worthwhile") }
+    expect own_sessions(ann) == [good(2), good(1)] and to_review(tab).is_empty()
+  })
+}
+
 fn says_one_is_waiting(tab: BrowserTab) -> Bool {
   tab.has_text(css("form"), "A timed session of this activity is waiting under To review.")
 }
