@@ -1,4 +1,5 @@
 // Scenes of a device on which an earlier release left a timer.
+import json
 import test_tabs { BrowserTab, css }
 import server/scenarios { TestClient, wait }
 import ./helpers/lessons { activity_id, bad, good, own_sessions }
@@ -33,7 +34,7 @@ test "an old timer that's running goes on, and has its steps" with scenarios, te
     expect read_steps(tab) == "Count the syllables. / A pencil"
     tab.click("Finish")
     answer(tab, 1, "Worthwhile")
-    expect own_sessions(ann) == [good(11)]
+    expect own_sessions(ann) == [good(11)] and complaints(tab).is_empty()
   })
 }
 
@@ -106,5 +107,16 @@ test "a timer that an old tab has just started isn't replaced" with scenarios, t
     tab.store(:local, "timer", old_timer(ann, each(`"stopped":null`, `"id":7`)), is_heard: false)
     tab.click("Start Chess")
     expect tab.texts(css(".timer .title")) == ["Haiku"] and complaints(tab).is_empty()
+  })
+}
+
+// An old tab won't save over a timer that has any other field, and so couldn't stop it.
+test "a running timer is stored with just the fields that an old tab knows"
+    with scenarios, test_tabs {
+  play(() => {
+    tab = team_with_activities().ann.open_tab("/")
+    tab.click("Start Haiku")
+    stored = json.decode<Map<Text, json.RawJson>>(tab.stored(:local, "timer") else "")
+    expect stored.keys().sorted() == ["activity_id", "id", "started_at", "title"]
   })
 }

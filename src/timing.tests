@@ -88,6 +88,26 @@ test "a teacher times a round, and answers its sessions in any order" with scena
   })
 }
 
+test "a session is listed even if its tab closed just as it was stopped" with scenarios, test_tabs {
+  play(() => {
+    Team { ann, .. } = team_with_activities()
+    tab = ann.open_tab("/")
+    tab.click("Start Chess")
+    id = running_id(tab)
+    wait(30s)
+    tab.click("Finish")
+
+    // This is how the device would be if the list had never got to the disk.
+    listed = tab.stored_file("to-review/{id}") else panic("it's on the list")
+    tab.store_file("to-review/{id}", none)
+    tab.store(:local, "just-stopped", listed.body.utf8_lossy(), is_heard: false)
+    tab.close()
+    later = ann.open_tab("/")
+    expect to_review(later) == ["Chess, 1 min, Finished"] and later.count(css(".timer")) == 0
+    expect later.stored(:local, "just-stopped") == "null"
+  })
+}
+
 test "a device that's full says so, and still lists and sends a round" with scenarios, test_tabs {
   play(() => {
     Team { ann, .. } = team_with_activities()

@@ -7,6 +7,7 @@ import ./account_screen
 import ./activities_screen
 import ./activity_forms
 import ./activity_screen
+import ./earlier_timer
 import ./find_screen
 import ./my_reviews_screen
 import ./new_review_screen
@@ -29,6 +30,14 @@ claim before waiting.discard(_) { dialog.confirm returned true }
 claim before waiting.forget(id) {
   sending.Reviews.add_timed(timer_id: id) returned :saved or dialog.confirm returned true
 }
+
+// This would get round both claims above, so it's only for a review that an earlier release saved.
+claim never uses waiting.remove_unanswered except [
+  waiting.discard,
+  waiting.answer,
+  waiting.forget,
+  earlier_timer.RemoveIfReviewed,
+]
 
 // The network may go at any moment, so no screen's code can be left for a later download.
 const config = site.Config { split_by_screen: false }

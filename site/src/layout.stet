@@ -6,13 +6,14 @@ import widgets/dialog
 import widgets/toasts
 import ../../src/account
 import ../../src/activities
+import ./earlier_timer { CheckCarriedOver }
 import ./orphans { FindOrphans }
 import ./sign_in { SignInAgain }
 import ./spare
 import ./timer { TimerBar }
 import ./to_review { ToReviewButton, ToReviewSheet }
 import ./turn
-import ./waiting { CheckCarriedOver }
+import ./waiting
 
 // Goes around every screen.
 pub view Layout(children: view()) {

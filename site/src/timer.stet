@@ -1,35 +1,18 @@
 // Times a session, so that a teacher who is hurried out of a room needn't guess the minutes. The
 // timer is kept on the device, so it needs no network and outlasts a reload.
 import icons { Icon }
-import json { Json }
 import storage
 import widgets/dialog
 import ../../share/activity { Details }
-import ../../share/session { Ending, Minutes, TimerId, minutes_for, timer_id_count }
+import ../../share/session { Ending, timer_id_count }
 import ../../src/activities { Activity }
+import ./earlier_timer
 import ./instructions { Instructions }
-import ./timed_session { Timed }
-import ./waiting
+import ./just_stopped
+import ./timed_session { Running }
 
-// `minutes` is none if the timer was left running for longer than a session can be. `id` and `at`
-// may be none if an earlier release stopped it.
-data Stopped { minutes: Minutes?, ending: Ending, id: TimerId? = none, at: Moment? = none }
-
-// The id is drawn at the start, so that it's one session even if two tabs stop it. An earlier
-// release drew none until the stop.
-data Timer {
-  activity_id: Text,
-  title: Text,
-  started_at: Moment,
-  stopped: Stopped? = none,
-  id: TimerId? = none,
-}
-
-Timer is Json
-
-live timer = storage.slot<Timer?>("timer", none)
-live running = if @timer.value?.stopped is none { copy @timer.value } else { none }
-pub live is_running = @running is not none
+live timer = storage.slot<Running?>("timer", none)
+pub live is_running = @timer.value is not none
 
 pub view StartButton(activity_id: Str, title: Str, ...button) {
   <button
@@ -44,7 +27,7 @@ pub view StartButton(activity_id: Str, title: Str, ...button) {
 }
 
 pub view TimerBar(activities: [Activity]) {
-  current = @running else return
+  current = @timer.value else return
   details = activities.first_where(it => it.id == current.activity_id)?.details
 
   <aside class="timer" aria-label="Timer">
@@ -55,7 +38,7 @@ pub view TimerBar(activities: [Activity]) {
     <button class="ghost icon discard" aria-label="Discard the timer" on.click={discard()}>
       <Icon name={icons.x}/>
     </button>
-    <Running started_at={current.started_at}/>
+    <Stopwatch started_at={current.started_at}/>
   </aside>
 }
 
@@ -77,7 +60,7 @@ view Steps(details: Details?) {
   }
 }
 
-view Running(started_at: Moment) {
+view Stopwatch(started_at: Moment) {
   var now = Clock.now()
   live seconds = max(0, (@now - started_at).ms() / 1_000)
 
@@ -95,72 +78,31 @@ view Running(started_at: Moment) {
   </div>
 }
 
-// This tab may not have heard yet that another has started a timer, or stopped one.
 fn start(activity_id: Str, title: Str) {
-  @timer.read_again()
-  if @is_running { return }
-  list_if_stopped()
-  @timer.set(Timer {
-    activity_id,
-    title,
-    started_at: Clock.now(),
-    id: Random.below(timer_id_count),
-  })
+  if read_again() is not none { return }
+  id = Random.below(timer_id_count)
+  @timer.set(Running { activity_id, title, started_at: Clock.now(), id })
 }
 
 fn stop(ending: Ending) {
-  current = still_running(@running else return) else return
-  now = Clock.now()
-  minutes = minutes_for((now - current.started_at).ms())
-  @timer.set(Timer { ..current, stopped: Stopped { minutes, ending, id: current.id, at: now } })
+  shown = copy (@timer.value else return)
+  if read_again() != shown { return }
+  just_stopped.add(shown.stop(ending, Clock.now()))
+  @timer.set(none)
 }
 
 action discard() {
   skip if running
 
-  shown = copy (@running else return)
+  shown = copy (@timer.value else return)
   if await dialog.confirm("Discard this timer without a review?", accept: "Discard") {
-    if still_running(shown) is not none { @timer.set(none) }
+    if read_again() == shown { @timer.set(none) }
   }
 }
 
-// Returns none if another tab has stopped it, and so may have started the next.
-fn still_running(take shown: Timer) -> Timer? {
+// This tab may not have heard yet that another has started a timer, or stopped one.
+fn read_again() -> Running? {
+  earlier_timer.take_over()
   @timer.read_again()
-  if @running == shown { shown } else { none }
-}
-
-task move_to_list {
-  run while @timer.value?.stopped is not none and not waiting.is_loading
-  restart on @timer.value
-
-  @timer.read_again()
-  list_if_stopped()
-}
-
-// A stopped timer stays until the list has it on disk, so closing the tab at once loses nothing.
-task clear_once_listed {
-  run while @timer.value?.stopped?.id is some(id) and waiting.is_on_disk(id)
-
-  @timer.change(it => if it?.stopped?.id == id { it = none })
-}
-
-fn list_if_stopped() {
-  current = copy (@timer.value else return)
-  stopped = current.stopped else return
-  id = stopped.id else Random.below(timer_id_count)
-  if stopped.id is none {
-    @timer.set(Timer { ..current, stopped: Stopped { ..stopped, id } })
-  }
-
-  waiting.add(Timed {
-    id,
-    activity_id: current.activity_id,
-    title: current.title,
-    started_at: current.started_at,
-    stopped_at: stopped.at else stopped.minutes.map(it => current.started_at + 1m * it),
-    minutes: stopped.minutes,
-    ending: stopped.ending,
-    is_carried_over: stopped.at is none,
-  })
+  copy @timer.value
 }

@@ -2,7 +2,6 @@
 // records apart, and erases them at a sign-out or when a colleague signs in.
 import storage
 import ../../share/session { Ending, Minutes, Session, TimerId, Verdict }
-import ../../src/reviews
 import ./orphans
 import ./timed_session { Answer, Timed }
 import ./turn
@@ -70,37 +69,21 @@ pub fn set_ending(id: TimerId, ending: Ending) {
   @records.set(unanswered_key(id), Timed { ..(unanswered(id) else return), ending })
 }
 
+pub fn remove_unanswered(id: TimerId) { @records.remove(unanswered_key(id)) }
+
 // This leaves an answer that another tab has just given, unless it can never be saved.
 pub fn discard(id: TimerId) {
-  if orphans.has(id) { forget(id) } else { @records.remove(unanswered_key(id)) }
+  if orphans.has(id) { forget(id) } else { remove_unanswered(id) }
 }
 
 pub fn answer(id: TimerId, author_id: Str, verdict: Verdict) {
   timed = unanswered(id) else return
   session = Session { minutes: timed.minutes else return, ending: timed.ending, verdict }
   @records.set(answered_key(id), Timed { ..timed, answer: Answer { author_id, session } })
-  @records.remove(unanswered_key(id))
+  remove_unanswered(id)
 }
 
 pub fn forget(id: TimerId) {
   @records.remove(answered_key(id))
-  @records.remove(unanswered_key(id))
-}
-
-// This draws nothing. It asks about no other session, or the server could tell when each stopped.
-pub view CheckCarriedOver() {
-  for timed in @sessions if timed.answer is none and timed.is_carried_over {
-    <RemoveIfReviewed id={timed.id}/>
-  }
-}
-
-// An earlier release may have saved its review, and never had the reply.
-view RemoveIfReviewed(id: TimerId) {
-  live is_reviewed = Server.reviews.is_reviewed(id)
-
-  task check {
-    run while @is_reviewed == true
-
-    @records.remove(unanswered_key(id))
-  }
+  remove_unanswered(id)
 }
