@@ -64,50 +64,43 @@ For a hosting service, run `stet release --verify --target x86_64-linux-gnu` and
 - SMTP is the mail relay's HOST:PORT, and SMTP_LOGIN is user:password@HOST if it needs a login. MAIL_FROM is the sender's address, and SITE_URL is where a mail's links lead.
 
 ## What's proved
-Stet proves the following for every input. The proofs take its store on trust, and say nothing of a call that panics or never ends.
+The proofs take Stet's store on trust, and say nothing of a call that panics or never ends.
 
-### The ranking that the server sends to Find
+**The ranking that the server sends to Find follows these rules.**
 - Every activity that isn't retired is listed exactly once, and nothing else is.
-- Its figures come from all of its saved reviews that were short enough, and from no others. The exception is its shortest session, which is the shortest of them all.
+- Its share and its group come from all of its saved reviews that were short enough. Longer sessions make no difference to the groups, their order or the counts.
 - It's untried if it has no session short enough. It went badly if fewer than half of those were worthwhile, and otherwise it went well. Within a group, the higher share comes first.
-- "Worked for you" counts just that teacher's own reviews of it that were worthwhile and short enough. That count settles only a tie that the number of sessions doesn't.
-- Sessions longer than the time available make no difference to the groups, their order or the counts.
+- "Worked for you" counts just that teacher's own worthwhile reviews that were short enough, and it settles only a tie.
 
-### Every change that the server saves
-These cover code that's added later, and the server also checks them on each change.
-- Only its author can edit or delete a review, and a new one is saved under the account that sent it. A review stays with its activity, and keeps the time that it was first saved.
-- A timed session is saved at most once, even if its review is then deleted, unless an earlier release deleted it. The server knows a session by a number from the page, and it's only tested that the page sends the right one.
-- Only a lead teacher or an admin can change the list. Every review is of an activity on it, and an activity that has reviews is never deleted.
-- Nobody is given a colleague's name, and no activity is given another's title, though two that an earlier release saved may match. Deciding which spellings are the same is only tested.
+**Every change that the server saves keeps these rules,** even in code that's added later.
+- Only its author can edit or delete a review, and a new one is saved under the account that sent it. It stays with its activity, and keeps the time that it was first saved.
+- A timed session is saved at most once, even if its review is then deleted, unless an earlier release deleted it. It's only tested that the page sends the right number to identify it.
+- Only a lead teacher or an admin can change the list, and an activity that has reviews is never deleted.
+- Nobody is given a colleague's name, and no activity is given another's title. Deciding which spellings are the same is only tested.
 - Only a lead teacher or an admin can set someone else's name. Even they can't once that person has a review, but that part is checked on each change, and isn't proved.
-- No new invitation, or one that's taken over, leaves its sender with more than 200 waiting.
+- No new invitation leaves its sender with more than 200 waiting.
 
-### Reviews
-- A teacher's review of any activity on the list is saved as they gave it, unless it's of a timed session that they've already reviewed. An author's edit is saved as given, unless they made it on an older version. An edit or a deletion touches no other review.
-- The first answer to a timed session is saved as given, if its activity is still on the list. A repeat isn't refused, and changes nothing. An answer that names a colleague as its author is refused. The server replies "saved" only if the session has been, and "activity deleted" only if it hasn't and its activity has gone.
-- The figures and the chart's counts that are sent for an activity's own screen are those of its saved reviews. The rows for its table have each review once, under its author's name.
-- Only its author can open the field that says when a review was written.
+**The server saves and reports reviews as they were given.**
+- A new review of any activity on the list is saved as given, and so is its author's edit, unless that was made on an older version. A second answer to a timed session changes nothing, and an answer in a colleague's name is refused.
+- The figures, chart counts and table rows for an activity's own screen are those of its saved reviews.
 - A percentage is rounded down, and a timer's elapsed time is rounded up to a whole minute.
 
-### People
-- Disabling someone, or giving them a lower role, withdraws every invitation that's recorded as theirs, and frees those names. Other invitations, other names and all reviews stay as they were. Enabling or promoting someone changes no name or review.
+**Changes under People have these effects.**
+- Disabling or demoting someone withdraws every invitation that's recorded as theirs, and changes no other invitation and no review.
 - Enabling a disabled invitee invites their address again, and no other enabling invites anyone.
-- A lead teacher can't enable, disable again or withdraw someone who counts as disabled by an admin. That's anyone who is disabled and isn't marked as disabled by a lead teacher. A lead teacher's disabling sets that mark, and an admin's disabling or any enabling clears it.
-- The compiler checks that none of the app's other code disables, enables, invites or withdraws anyone, or changes a role.
+- A lead teacher can't enable, disable again or withdraw someone whom an admin disabled.
 
-### The page
-These rest on Stet's model of a page, which is experimental.
-- When the page sends an answer, it takes that session off To review only once the server has said that it's saved.
+**The page takes care at three steps.** These proofs rest on Stet's model of a page, which is experimental.
+- When it sends an answer, it takes that session off To review only once the server has said that it's saved.
 - Discard on To review removes a session only after the teacher has confirmed.
-- The page asks before signing out, unless it has counted no timed sessions.
+- It asks before signing out, unless it has counted no timed sessions.
 
 ## What's only tested
-- **It isn't proved that a waiting session is never lost.** Measuring sessions, counting them, keeping them on the device, sending them and hiding them from the next person are only tested. Random rounds in two tabs on a bad network are compared with a plain model, and so are random runs of sign-ins, sign-outs and new passwords.
-- Tests check what the page draws and how it fits a phone, including the example above. They also check the figures on the Activities list, the splitting of tables into pages, retiring an activity, and that titles settle the last ties.
-- Tests check that a review has no place for anything about a child, and that the server refuses extra fields. No call has a place for the time that a session stopped.
-- A test compares a colleague's replies in two runs, to check that no id, order or refusal gives away when a review was written. It leaves out editing and deleting, which tell someone who already has a review's id whether it exists.
-- A test checks that a visitor is refused by every route but those for signing in or out and choosing a password, and another that a request to join is always refused.
-- The rest of invitations and roles is only tested. That includes recording and mailing an invitation, striking it off when it's accepted, and ending a withdrawn link or a disabled person's sign-in. It also includes that each request changes the person whom it names, that allowed changes go through, and that a lead teacher can't invite an address that an admin disabled. Random runs of these changes are compared with a plain model.
+- **It isn't proved that a waiting session is never lost.** Measuring sessions, counting them, keeping them on the device and hiding them from the next person are only tested. Random rounds on a bad network are compared with a plain model, and so are random sign-ins and sign-outs.
+- Tests check what the page draws, including the example above, and how it fits a phone. They also check the figures on the Activities list, retiring an activity, and that titles settle the last ties.
+- Tests check that a review has no place for anything about a child, and that a visitor can't join or read anything.
+- It's proved that only a review's author can open the field that says when it was written. That no id, order or refusal gives the time away is only tested. That test leaves out editing and deleting, which tell someone who already has a review's id whether it exists.
+- The rest of invitations and roles is compared with a plain model. That covers recording and mailing an invitation, which links work, and which changes go through. Other tests check that a disabled person's sign-in ends.
 - Simulations cover screens that are out of date, people acting at once, lost replies, server crashes, and data from earlier releases.
 - The scripts in test/ send the built server 10,000 reviews and a flood of invitations. They also kill a real Chromium, lose its cookies and cut its network. No other browser is tested.
 
