@@ -88,7 +88,7 @@ The proofs take Stet's store on trust, and say nothing of a call that panics or 
 **Changes under People have these effects.**
 - Disabling or demoting someone withdraws every invitation that's recorded as theirs, and changes no other invitation and no review.
 - Enabling a disabled invitee invites their address again, and no other enabling invites anyone.
-- A lead teacher can't enable, disable again or withdraw someone whom an admin disabled.
+- An admin's disabling is recorded as an admin's, and a lead teacher can't enable, disable again or withdraw anyone who has that record.
 
 **The page takes care at three steps.** These proofs rest on Stet's model of a page, which is experimental.
 - When it sends an answer, it takes that session off To review only once the server has said that it's saved.
